@@ -1,0 +1,18 @@
+# Notes
+
+## Open questions
+- **Should the accepted answers outlive the command?** The spec has the command simulate crashes, so
+  the validator's disk is simulated too, and the command writes no file.
+- **What is a poor record, and how much more does it demand?** Here a host's record is poor while
+  more than one in five of its judged results are invalid, and its result then counts for half.
+- **Does a late result earn credit?** Here it does, if it matches the accepted answer.
+
+## Rules that must always hold
+1. An answer is accepted only when enough volunteers agree on it: every two of them match directly,
+   and no two of them have the same owner.
+2. A host with a poor record never settles a job as easily as a host with a good one.
+3. An accepted answer never changes, whatever is uploaded later and whenever the validator crashes.
+4. Every result, however late, is judged against the accepted answer and nothing else.
+5. An assignment earns credit at most once, however often it is uploaded, and only if it is valid.
+6. A result that the validator has acknowledged is never lost.
+7. While a job lacks a quorum, the validator keeps asking for more results.
