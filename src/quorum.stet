@@ -1,0 +1,94 @@
+// What it takes for a group of results to settle a job.
+import ./scores { Scores, Tolerance, are_close, matches }
+
+// Hosts and owners are numbered from 0.
+pub type HostId = Size
+pub type OwnerId = Size
+
+// One volunteer can't confirm their own answer.
+pub type QuorumSize = u32 where it >= 2
+
+pub data Rules {
+  quorum: QuorumSize,  // how many hosts with good records have to agree
+  tolerance: Tolerance,
+  score_count: Size,  // how many scores a result should have
+}
+
+// A host with a poor record gets half the say of one with a good record.
+pub table Standing | votes: Int {
+  good             | 2
+  poor             | 1
+}
+
+pub fn Rules.votes_needed(self) -> Int { Int(@quorum) * Standing.good.votes }
+
+// An uploaded result, with what's known about the host that sent it.
+pub data Ballot { host: HostId, owner: OwnerId, standing: Standing, scores: Scores }
+
+pub fn Rules.is_well_formed(self, scores: [Int]) -> Bool { scores.size == @score_count }
+
+// Whether two ballots can be in one quorum.
+pub fn Rules.confirms(self, a: Ballot, b: Ballot) -> Bool {
+  a.owner != b.owner and matches(a.scores, b.scores, @tolerance)
+}
+
+pub fn total_votes(group: [Ballot]) -> Int { group.sum(ballot => ballot.standing.votes) }
+
+// Every pair matches directly, and comes from different owners.
+pub spec fn agree_independently(group: [Ballot], tolerance: Int) -> Bool {
+  every i in 0..group.size {
+    every j in 0..group.size {
+      i == j
+        or (group[i].owner != group[j].owner
+          and are_close(group[i].scores, group[j].scores, tolerance))
+    }
+  }
+}
+
+// It takes two hosts with poor records to stand in for one with a good record.
+pub spec fn are_enough(group: [Ballot], quorum: Int) -> Bool {
+  2 * group.count(ballot => ballot.standing == :good)
+      + group.count(ballot => ballot.standing == :poor)
+    >= 2 * quorum
+}
+
+pub spec fn form_quorum(group: [Ballot], rules: Rules) -> Bool {
+  agree_independently(group, rules.tolerance)
+    and are_enough(group, rules.quorum)
+    and every ballot in group { ballot.scores.size == rules.score_count }
+}
+
+pub fn Rules.is_quorum(self, group: [Ballot]) -> Bool {
+  claim result == form_quorum(group, self)
+
+  // However good their records are, too few hosts never settle a job.
+  claim if result { group.size >= @quorum }
+
+  // A host with a poor record always needs more company than a good one would.
+  claim if result and group.any(ballot => ballot.standing == :poor) { group.size > @quorum }
+
+  for i, ballot in group {
+    invariant agree_independently(group[..i], @tolerance)
+
+    if not @is_well_formed(ballot.scores) { return false }
+    for j in 0..i {
+      invariant every k in 0..j {
+        group[k].owner != ballot.owner and are_close(group[k].scores, ballot.scores, @tolerance)
+      }
+
+      if not @confirms(group[j], ballot) { return false }
+    }
+  }
+
+  total_votes(group) >= @votes_needed()
+}
+
+// However many machines they run, fewer owners than a quorum can't settle a job among themselves.
+pub proof fn quorum_has_an_outsider(group: [Ballot], rules: Rules, plotters: [OwnerId]) {
+  require form_quorum(group, rules), plotters.size < rules.quorum
+  claim any ballot in group { not plotters.has(ballot.owner) }
+
+  if every ballot in group { plotters.has(ballot.owner) } {
+    pigeonhole(group, ballot => ballot.owner, plotters)
+  }
+}
