@@ -1,0 +1,71 @@
+import random
+import ./quorum { Standing }
+
+const triples = Rules { quorum: 3, tolerance: 5, score_count: 1 }
+
+// Makes a ballot of each owner and score, from hosts 0, 1, 2 and so on.
+fn ballots_of(results: [(OwnerId, Int)]) -> List<Ballot> {
+  List.filled_by(results.size, host => {
+    (owner, score) = results[host]
+    Ballot { host, owner, standing: :good, scores: [score] }
+  })
+}
+
+fn hosts_found(rules: Rules, ballots: [Ballot]) -> List<Int> {
+  strongest_group(rules, ballots).map(ballot => Int(ballot.host))
+}
+
+test "an early result that matches only part of a quorum doesn't hide it" {
+  expect hosts_found(triples, ballots_of([(0, 95), (1, 100), (2, 104), (3, 105)])) == [1, 2, 3]
+}
+
+test "an owner's second machine is used where their first doesn't fit" {
+  expect hosts_found(triples, ballots_of([(0, 96), (0, 101), (1, 100), (2, 105)])) == [1, 2, 3]
+}
+
+test "hosts with good records are preferred" {
+  var ballots = ballots_of([(0, 1), (1, 1), (2, 1), (3, 1)])
+  ballots[0].standing = :poor
+  expect hosts_found(triples, ballots) == [1, 2, 3]
+}
+
+test "many machines of too few owners are ruled out quickly" {
+  ballots = ballots_of(List.filled_by(400, host => (Size(host % 20), 7)))
+  expect strongest_group(Rules { ..triples, quorum: 21 }, ballots).size == 20
+}
+
+// The votes of a group, or 0 if some pair doesn't match or shares an owner.
+fn model_votes(group: [Ballot], tolerance: Int) -> Int {
+  for a in group {
+    for b in group {
+      if a.host == b.host { continue }
+      if a.owner == b.owner { return 0 }
+      for i, score in a.scores {
+        if (score - b.scores[i]).abs() > tolerance { return 0 }
+      }
+    }
+  }
+
+  group.sum(ballot => if ballot.standing == :good { 2 } else { 1 })
+}
+
+test "agrees with trying every subset" (seed: u64) {
+  var rng = random.new(seed)
+  rules = Rules { quorum: u32(rng.between(2, 3)), tolerance: 2, score_count: 2 }
+  ballots = List.filled_by(rng.below(9), host => Ballot {
+    host,
+    owner: rng.below(6),
+    standing: Standing.all[rng.below(2)],
+    scores: [rng.below(5), rng.below(5)],
+  })
+
+  var most = 0
+  for subset in 0..1 << ballots.size {
+    members = ballots.filter(ballot => (subset >> ballot.host) & 1 == 1)
+    most = max(most, model_votes(members, 2))
+  }
+
+  found = strongest_group(rules, ballots)
+  expect found.all(ballot => ballots.has(ballot))
+  expect model_votes(found, 2) == min(most, 2 * Int(rules.quorum))
+}
