@@ -1,0 +1,199 @@
+// What the validator knows: who was assigned each job, what they uploaded, which answer was
+// accepted, and each host's record. Only this module can change it, so the rules here hold whatever
+// the rest of the program does.
+import ./quorum { Ballot, HostId, OwnerId, Rules, form_quorum }
+import ./record { Record, Verdict }
+import ./scores { Scores, Tolerance, are_close, matches }
+
+// Jobs are numbered from 0.
+pub type JobId = Size
+
+// What's fixed before the work starts. `owners` has the owner of each host.
+pub data Project { rules: Rules, owners: List<OwnerId>, job_count: Size }
+
+// Why the validator asked for a result.
+pub type Reason = too_few | overdue | conflict | shared_owner | poor_record
+
+pub data Assignment { deadline: Duration, reason: Reason }
+
+// A late upload is one that came after the answer was accepted.
+pub data Upload { scores: Scores, is_late: Bool }
+
+pub data Acceptance { answer: Scores, quorum: List<Ballot> }
+
+// A host is assigned a job at most once, so a job and a host identify an assignment.
+pub data Job {
+  assignments: Map<HostId, Assignment> = Map(),
+  uploads: Map<HostId, Upload> = Map(),
+  accepted: Acceptance? = none,
+}
+
+pub type Refusal =
+  | unknown_job
+  | unknown_host
+  | already_assigned
+  | not_assigned
+  | already_uploaded
+  | not_uploaded
+  | already_accepted
+  | no_quorum
+
+pub type Ledger {
+  pub readonly project: Project,
+  pub readonly jobs: List<Job>,
+  pub readonly records: List<Record>,
+}
+  claim @jobs.size == @project.job_count and @records.size == @project.owners.size
+
+  // Only an assignment can be uploaded.
+  claim every job in @jobs { is_accounted_for(job, @project.owners.size) }
+
+  // Every accepted answer has a quorum behind it.
+  claim every job in @jobs { is_backed(job, @project) }
+
+  // A record counts each of the host's assignments at most once, under its true verdict.
+  claim every host, record in @records {
+    record.valid == @jobs.count(job => is_valid(job, host, @project.rules.tolerance))
+      and record.invalid == @jobs.count(job => is_invalid(job, host, @project.rules.tolerance))
+  }
+
+  // No accepted answer and no upload is ever changed or dropped.
+  claim every method {
+    @project == old @project and every id, job in old @jobs { is_kept(job, @jobs[id]) }
+  }
+
+spec fn is_accounted_for(job: Job, host_count: Int) -> Bool {
+  (every host, _ in job.assignments { host < host_count })
+    and every host, _ in job.uploads { job.assignments.has(host) }
+}
+
+// The answer is one of the quorum's results, and each of its ballots has what the host really
+// uploaded, and the host's real owner.
+spec fn is_backed(job: Job, project: Project) -> Bool {
+  accepted = job.accepted else return true
+  form_quorum(accepted.quorum, project.rules)
+    and accepted.quorum.size > 0
+    and accepted.answer == accepted.quorum[0].scores
+    and every ballot in accepted.quorum {
+      project.owners.get(ballot.host) == ballot.owner
+        and job.uploads.get(ballot.host) is some(upload)
+        and upload.scores == ballot.scores
+    }
+}
+
+spec fn is_valid(job: Job, host: Int, tolerance: Int) -> Bool {
+  job.accepted is some(accepted)
+    and job.uploads.get(host) is some(upload)
+    and are_close(upload.scores, accepted.answer, tolerance)
+}
+
+spec fn is_invalid(job: Job, host: Int, tolerance: Int) -> Bool {
+  job.accepted is not none and job.uploads.has(host) and not is_valid(job, host, tolerance)
+}
+
+spec fn is_kept(before: Job, after: Job) -> Bool {
+  (before.accepted is none or after.accepted == before.accepted)
+    and every host, upload in before.uploads { after.uploads.get(host) == upload }
+}
+
+// Returns none until the host has uploaded a result and the job has an answer.
+pub fn Job.verdict(self, host: HostId, tolerance: Tolerance) -> Verdict? {
+  claim (result == :valid) == is_valid(self, host, tolerance)
+  claim (result == :invalid) == is_invalid(self, host, tolerance)
+
+  accepted = try @accepted
+  upload = try @uploads.get(host)
+  if matches(upload.scores, accepted.answer, tolerance) { :valid } else { :invalid }
+}
+
+pub fn Ledger.new(project: Project) -> Ledger {
+  Ledger {
+    project,
+    jobs: List.filled(project.job_count, Job {}),
+    records: List.filled(project.owners.size, Record {}),
+  }
+}
+
+// Returns a host's result for a job, weighed by the host's record as it is now.
+pub fn Ledger.ballot(self, id: JobId, host: HostId) -> Ballot? {
+  upload = try @jobs[id].uploads.get(host)
+  standing = @records[host].standing()
+  Ballot { host, owner: @project.owners[host], standing, scores: upload.scores }
+}
+
+pub fn Ledger.assign(edit self, id: JobId, host: HostId, assignment: Assignment) {
+  claim if succeeds { @jobs[id].assignments.get(host) == assignment }
+  claim if fails { identical(self, old self) }
+
+  if id >= @jobs.size { fail Refusal.unknown_job }
+  if host >= @records.size { fail Refusal.unknown_host }
+  if @jobs[id].assignments.has(host) { fail Refusal.already_assigned }
+  @jobs[id].assignments[host] = assignment
+}
+
+// Stores the result of an assignment, and judges it at once if the job has an answer.
+pub fn Ledger.upload(edit self, id: JobId, host: HostId, scores: Scores) {
+  // An assignment's first upload is always taken, however late it is. Any other changes nothing.
+  claim succeeds
+    == (id < @jobs.size
+      and (old @jobs)[id].assignments.has(host)
+      and not (old @jobs)[id].uploads.has(host))
+  claim if succeeds { @jobs[id].uploads[host].scores == scores }
+  claim if fails { identical(self, old self) }
+
+  if id >= @jobs.size { fail Refusal.unknown_job }
+  edit job = @jobs[id]
+  if not job.assignments.has(host) { fail Refusal.not_assigned }
+  if job.uploads.has(host) { fail Refusal.already_uploaded }
+  job.uploads[host] = Upload { scores, is_late: job.accepted is not none }
+  if job.verdict(host, @project.rules.tolerance) is some(verdict) { @records[host].add(verdict) }
+}
+
+// Fixes the first host's result as the job's answer, if these hosts are a quorum, and judges every
+// result that the job has so far.
+pub fn Ledger.accept(edit self, id: JobId, hosts: [HostId]) {
+  // The hosts are weighed by the records that they had just before.
+  claim if succeeds {
+    @jobs[id].accepted is some(accepted) and every ballot in accepted.quorum {
+      ballot.standing == (old @records)[ballot.host].standing()
+    }
+  }
+
+  claim if fails { identical(self, old self) }
+
+  if id >= @jobs.size { fail Refusal.unknown_job }
+  if @jobs[id].accepted is not none { fail Refusal.already_accepted }
+  var quorum = List<Ballot>()
+  for host in hosts {
+    quorum.push(@ballot(id, host) else fail Refusal.not_uploaded)
+  }
+
+  if not @project.rules.is_quorum(quorum) { fail Refusal.no_quorum }
+
+  @jobs[id].accepted = Acceptance { answer: quorum[0].scores, quorum }
+  add_verdicts(edit @records, @jobs[id], @project.rules.tolerance)
+}
+
+spec fn is_updated(before: Record, after: Record, job: Job, host: Int, tolerance: Int) -> Bool {
+  after.valid == before.valid + Int(is_valid(job, host, tolerance))
+    and after.invalid == before.invalid + Int(is_invalid(job, host, tolerance))
+}
+
+fn add_verdicts(edit records: List<Record>, job: Job, tolerance: Tolerance) {
+  claim records.size == (old records).size
+  claim every host, record in records {
+    is_updated((old records)[host], record, job, host, tolerance)
+  }
+
+  for host, _ in job.uploads {
+    invariant every other, record in records {
+      if _rest.has(other) {
+        record == (old records)[other]
+      } else {
+        is_updated((old records)[other], record, job, other, tolerance)
+      }
+    }
+
+    if job.verdict(host, tolerance) is some(verdict) { records[host].add(verdict) }
+  }
+}

@@ -1,0 +1,84 @@
+// Hosts 0 and 1 share an owner. Every host has been assigned all of the jobs.
+fn assigned_ledger() -> Ledger {
+  rules = Rules { quorum: 2, tolerance: 5, score_count: 1 }
+  var ledger = Ledger.new(Project { rules, owners: [0, 0, 1, 2, 3], job_count: 2 })
+  for id in 0..2 {
+    for host in 0..5 {
+      ledger.assign(id, host, Assignment { deadline: 1m, reason: :too_few })
+    }
+  }
+
+  ledger
+}
+
+// Hosts 0 and 2 have settled job 0 at 100, against host 3.
+fn settled_ledger() -> Ledger {
+  var ledger = assigned_ledger()
+  ledger.upload(0, 0, [100])
+  ledger.upload(0, 3, [900])
+  ledger.upload(0, 2, [105])
+  ledger.accept(0, [0, 2])
+  ledger
+}
+
+fn credits(ledger: Ledger) -> List<Int> { ledger.records.map(record => record.credit()) }
+
+test "accepting an answer judges the results so far" {
+  ledger = settled_ledger()
+  expect ledger.jobs[0].accepted is some(accepted) and accepted.answer == [100]
+  expect credits(ledger) == [10, 0, 10, 0, 0]
+  expect ledger.records[3] == Record { invalid: 1 }
+}
+
+test "a group that isn't a quorum is refused" {
+  var ledger = assigned_ledger()
+  ledger.upload(0, 0, [100])
+  ledger.upload(0, 1, [100])
+  ledger.upload(0, 2, [106])
+  expect ledger.accept(0, [0, 1]) fails :no_quorum
+  expect ledger.accept(0, [0, 2]) fails :no_quorum
+  expect ledger.accept(0, [2, 2]) fails :no_quorum
+  expect ledger.accept(0, []) fails :no_quorum
+  expect ledger.accept(0, [0, 3]) fails :not_uploaded
+  expect credits(ledger) == [0, 0, 0, 0, 0]
+}
+
+test "a late result is judged against the answer, and not against other results" {
+  var ledger = settled_ledger()
+  ledger.upload(0, 1, [95])   // This doesn't match host 2, which is in the quorum.
+  ledger.upload(0, 4, [110])  // This matches only host 2.
+  expect ledger.jobs[0].verdict(1, 5) == :valid and ledger.jobs[0].verdict(4, 5) == :invalid
+  expect ledger.jobs[0].uploads[1].is_late and not ledger.jobs[0].uploads[2].is_late
+  expect credits(ledger) == [10, 10, 10, 0, 0]
+}
+
+test "a second quorum can't replace the answer" {
+  var ledger = settled_ledger()
+  ledger.upload(0, 1, [900])
+  ledger.upload(0, 4, [900])
+  expect ledger.accept(0, [1, 3, 4]) fails :already_accepted
+}
+
+test "uploading again earns nothing, even with better scores" {
+  var ledger = settled_ledger()
+  expect ledger.upload(0, each(0, 3), [100]) fails :already_uploaded
+  expect credits(ledger) == [10, 0, 10, 0, 0]
+}
+
+test "a host that was caught needs more company" {
+  var ledger = settled_ledger()
+  for host in 2..5 { ledger.upload(1, host, [7]) }
+  expect ledger.accept(1, [2, 3]) fails :no_quorum
+  ledger.accept(1, [2, 4])
+}
+
+test "unknown jobs and hosts are refused" {
+  var ledger = assigned_ledger()
+  assignment = Assignment { deadline: 1m, reason: :too_few }
+  expect ledger.assign(2, 0, assignment) fails :unknown_job
+  expect ledger.assign(0, 5, assignment) fails :unknown_host
+  expect ledger.assign(0, 0, assignment) fails :already_assigned
+  expect ledger.upload(2, 0, [1]) fails :unknown_job
+  expect ledger.upload(0, 5, [1]) fails :not_assigned
+  expect ledger.accept(2, [0, 2]) fails :unknown_job
+}
