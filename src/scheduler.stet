@@ -1,0 +1,68 @@
+// When a job needs another result, and which hosts may be asked for it.
+import ./ledger { Job, JobId, Ledger, Reason }
+import ./quorum { Ballot, HostId, OwnerId, Rules, total_votes }
+import ./scores { matches }
+import ./search
+
+// How long a host has before the validator stops counting on it. A later result is still taken.
+pub const time_allowed = 1m
+
+// This stops an owner with many machines from crowding out the others, whom a quorum needs.
+const copies_per_owner = 2
+
+pub fn ballots(ledger: Ledger, id: JobId) -> List<Ballot> {
+  ledger.jobs[id].uploads.filter_map((host, _) => ledger.ballot(id, host))
+}
+
+// The hosts that haven't uploaded yet, and still have time to.
+fn awaited_hosts(job: Job, now: Duration) -> List<HostId> {
+  job.assignments.filter_map((host, assignment) => {
+    if now < assignment.deadline and not job.uploads.has(host) { host } else { none }
+  })
+}
+
+// Says why the job needs another result. Returns none if it has an answer, or if the results that
+// are on their way could give it one.
+pub fn reason_to_ask(ledger: Ledger, id: JobId, now: Duration) -> Reason? {
+  job = ledger.jobs[id]
+  rules = ledger.project.rules
+  if job.accepted is not none { return none }
+  if job.assignments.size < rules.quorum { return :too_few }
+
+  awaited = awaited_hosts(job, now)
+  uploaded = ballots(ledger, id)
+  hoped_for = awaited.sum(host => ledger.records[host].standing().votes)
+  if total_votes(search.strongest_group(rules, uploaded)) + hoped_for >= rules.votes_needed() {
+    return none
+  }
+
+  if uploaded.size + awaited.size < rules.quorum { return :overdue }
+  obstacle(rules, uploaded)
+}
+
+// Given that a job has heard from enough hosts, or expects to, says why they're no quorum.
+fn obstacle(rules: Rules, uploaded: [Ballot]) -> Reason {
+  has_conflict = uploaded.any(a => {
+    not rules.is_well_formed(a.scores)
+      or uploaded.any(b => not matches(a.scores, b.scores, rules.tolerance))
+  })
+
+  if has_conflict { return :conflict }
+  owners = Set.of(uploaded.map(ballot => ballot.owner))
+  if owners.size < uploaded.size { :shared_owner } else { :poor_record }
+}
+
+// Once this is false, it stays false.
+pub fn is_open_to(job: Job, host: HostId) -> Bool {
+  job.accepted is none and not job.assignments.has(host)
+}
+
+// Whether the owner has had their share of the job for now. They may have more once those deadlines
+// pass, since another of their machines might be the only one that can complete a quorum.
+pub fn has_had_share(ledger: Ledger, id: JobId, owner: OwnerId, now: Duration) -> Bool {
+  recent = ledger.jobs[id].assignments.count((host, assignment) => {
+    ledger.project.owners[host] == owner and now < assignment.deadline
+  })
+
+  recent >= copies_per_owner
+}

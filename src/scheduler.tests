@@ -1,0 +1,54 @@
+import ./ledger { Assignment, Project }
+
+// Hosts 0 and 1 share an owner. Each listed host is assigned job 0, with a deadline of a minute,
+// and has uploaded its scores if it has any.
+fn ledger_with(results: [(HostId, List<Int>?)]) -> Ledger {
+  rules = Rules { quorum: 2, tolerance: 5, score_count: 1 }
+  var ledger = Ledger.new(Project { rules, owners: [0, 0, 1, 2, 3], job_count: 2 })
+  for (host, upload) in results {
+    ledger.assign(0, host, Assignment { deadline: 1m, reason: :too_few })
+    if upload is some(scores) { ledger.upload(0, host, scores) }
+  }
+
+  ledger
+}
+
+test "a new job is handed out until a quorum could come of it" {
+  expect reason_to_ask(ledger_with([]), 0, 0s) == :too_few
+  expect reason_to_ask(ledger_with([(0, none)]), 0, 0s) == :too_few
+  expect reason_to_ask(ledger_with([(0, none), (2, none)]), 0, 0s) is none
+}
+
+test "a host that misses its deadline is replaced" {
+  ledger = ledger_with([(0, [7]), (2, none)])
+  expect reason_to_ask(ledger, 0, 59s) is none
+  expect reason_to_ask(ledger, 0, 1m) == :overdue
+}
+
+test "a conflict calls for one more result" {
+  expect reason_to_ask(ledger_with([(0, [7]), (2, [13])]), 0, 0s) == :conflict
+  expect reason_to_ask(ledger_with([(0, [7]), (2, [13]), (3, none)]), 0, 0s) is none
+  expect reason_to_ask(ledger_with([(0, [7, 7]), (2, [7, 7])]), 0, 0s) == :conflict
+}
+
+test "agreement between one owner's machines calls for another result" {
+  expect reason_to_ask(ledger_with([(0, [7]), (1, [7])]), 0, 0s) == :shared_owner
+}
+
+test "a poor record calls for another result" {
+  var ledger = ledger_with([(0, [7]), (2, [7]), (3, [99])])
+  ledger.accept(0, [0, 2])
+  expect reason_to_ask(ledger, 0, 0s) is none
+
+  for host in [3, 4] {
+    ledger.assign(1, host, Assignment { deadline: 1m, reason: :too_few })
+  }
+
+  expect reason_to_ask(ledger, 1, 0s) == :poor_record
+}
+
+test "an owner who has had two copies waits for their deadlines" {
+  ledger = ledger_with([(0, [7]), (1, none), (2, none)])
+  expect has_had_share(ledger, 0, 0, 59s) and not has_had_share(ledger, 0, 0, 1m)
+  expect not has_had_share(ledger, 0, 1, 0s)
+}
