@@ -1,0 +1,124 @@
+import random
+import ./quorum { Rules }
+
+// Hosts 0 and 1 share an owner.
+fn project_of(job_count: Size) -> Project {
+  rules = Rules { quorum: 2, tolerance: 5, score_count: 1 }
+  Project { rules, owners: [0, 0, 1, 2, 3], job_count }
+}
+
+// The host asks for work, expects this job, and uploads one score for it.
+fn Validator.work(edit self, host: HostId, id: JobId, score: Int, now: Duration = 0s) {
+  expect @handle(now, host, :want_work) == :work(id)
+  expect @handle(now, host, :upload(id, [score])) == :received(id)
+}
+
+fn Validator.answer(self, id: JobId) -> Int? { (try @ledger.jobs[id].accepted).answer[0] }
+
+fn Validator.credits(self) -> List<Int> { @ledger.records.map(record => record.credit()) }
+
+test "a job is handed out until two owners agree" {
+  var validator = Validator.recover(project_of(1), [])
+  validator.work(0, 0, 100)
+  validator.work(1, 0, 100)
+  validator.work(2, 0, 500)
+  expect validator.answer(0) is none
+  validator.work(3, 0, 103)
+  expect validator.answer(0) == 100 and validator.credits() == [10, 10, 0, 10, 0]
+  expect validator.handle(0s, 4, :want_work) == :no_work
+}
+
+test "a host that asks again gets the same assignment" {
+  var validator = Validator.recover(project_of(2), [])
+  for _ in 0..2 { expect validator.handle(0s, 0, :want_work) == :work(0) }
+  expect validator.take_entries().size == 1
+}
+
+test "a repeated upload is acknowledged, and a stranger's is refused" {
+  var validator = Validator.recover(project_of(1), [])
+  validator.work(0, 0, 100)
+  _ = validator.take_entries()
+  expect validator.handle(0s, 0, :upload(0, [555])) == :received(0)
+  expect validator.handle(0s, 2, :upload(0, [100])) == :not_yours(0)
+  expect validator.handle(0s, 0, :upload(9, [100])) == :not_yours(9)
+  expect validator.take_entries().is_empty()
+}
+
+test "a host that was replaced still earns credit" {
+  var validator = Validator.recover(project_of(1), [])
+  expect validator.handle(0s, 0, :want_work) == :work(0)
+  validator.work(2, 0, 100)
+  expect validator.handle(59s, 3, :want_work) == :no_work
+  validator.work(3, 0, 100, now: 1m)
+  expect validator.handle(1h, 0, :upload(0, [101])) == :received(0)
+  expect validator.credits() == [10, 0, 10, 10, 0]
+}
+
+test "a job that waited on a poor record is accepted once that record recovers" {
+  var validator = Validator.recover(project_of(6), [])
+  validator.work(2, 0, 999)
+  validator.work(3, 0, 1)
+  validator.work(4, 0, 1)
+  for id in 1..6 {
+    validator.work(2, id, 1)
+    validator.work(3, id, 1)
+  }
+
+  // Host 4 settles four jobs. That gives host 2 four valid results against its one invalid.
+  for id in 1..5 {
+    expect validator.answer(5) is none
+    validator.work(4, id, 1)
+  }
+
+  expect validator.answer(5) == 1
+}
+
+test "an acceptance that a crash cut off is made again" {
+  var validator = Validator.recover(project_of(1), [])
+  validator.work(0, 0, 100)
+  validator.work(2, 0, 101)
+  var entries = validator.take_entries()
+  lost = entries.pop() else panic("there are entries")
+  var recovered = Validator.recover(project_of(1), entries)
+  expect recovered.take_entries() == [lost] and recovered.ledger == validator.ledger
+}
+
+test "entries that break the rules aren't replayed" {
+  expect Validator.recover(project_of(1), [:uploaded(0, 0, [1])]) fails :not_assigned
+}
+
+// With a quorum of two: two good hosts, or one and two poor ones, or four poor ones.
+fn model_has_quorum(ledger: Ledger, id: JobId) -> Bool {
+  uploads = ledger.jobs[id].uploads
+  for subset in 0..32 {
+    hosts = uploads.keys().filter(host => (subset >> host) & 1 == 1)
+    scores = hosts.map(host => uploads[host].scores[0])
+    good = hosts.count(host => ledger.records[host].valid >= 4 * ledger.records[host].invalid)
+    if hosts.has(0) and hosts.has(1) { continue }
+    if scores.any(a => scores.any(b => a - b > 5)) { continue }
+    if good >= 2 or (good == 1 and hosts.size >= 3) or hosts.size >= 4 { return true }
+  }
+
+  false
+}
+
+test "whatever hosts send, no quorum is left waiting, and a replay gives the same ledger" (
+  seed: u64,
+) {
+  var rng = random.new(seed), now = 0s, entries = List<Entry>()
+  var validator = Validator.recover(project_of(12), [])
+  for _ in 0..80 {
+    now += Duration.from_seconds(rng.below(20))
+    host = rng.below(5)
+    id = if validator.handle(now, host, :want_work) is :work(given) { given } else { 0 }
+    target = if rng.below(4) == 0 { rng.below(13) } else { id }
+    _ = validator.handle(now, host, :upload(target, [rng.below(10)]))
+    for each_id, job in validator.ledger.jobs {
+      expect job.accepted is not none or not model_has_quorum(validator.ledger, each_id)
+    }
+
+    entries.append(validator.take_entries())
+  }
+
+  expect Validator.recover(project_of(12), entries).ledger == validator.ledger
+}
