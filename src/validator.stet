@@ -1,5 +1,6 @@
 // The validator's decisions. Each one is an Entry, and replaying the entries restores the validator
 // after a crash.
+import bytes { Bytes }
 import ./ledger { Assignment, JobId, Ledger, Project }
 import ./protocol { Reply, Request }
 import ./quorum { HostId }
@@ -11,6 +12,8 @@ pub type Entry =
   | assigned(JobId, HostId, Assignment)
   | uploaded(JobId, HostId, Scores)
   | accepted(JobId, List<HostId>)
+
+pub Entry is Bytes
 
 type HostState {
   unfinished: JobId? = none,  // A host has one assignment at a time.
