@@ -1,0 +1,227 @@
+// Runs the validator and its hosts over the simulated network, and crashes them. The same scenario
+// always gives the same run.
+import random { Rng }
+import ./agenda { Agenda }
+import ./disk { Disk }
+import ./folding { Folding }
+import ./host { Behavior, Host }
+import ./journal
+import ./ledger { JobId, Ledger, Project }
+import ./network { Network, Percent, Traffic }
+import ./protocol { Reply, Request }
+import ./quorum { HostId, OwnerId, Rules }
+import ./server { Server }
+import ./validator { Entry }
+
+const sync_time = 200ms
+const restart_time = 5s
+
+// Hosts never stop asking for work, so a run ends once nothing has been saved for this long. It's
+// many times the longest deadline, work time or delay.
+const quiet_time = 1h
+
+pub data Machine { owner: OwnerId, behavior: Behavior }
+
+pub data Faults {
+  loss: Percent = 0,
+  duplicates: Percent = 0,
+  host_crashes: Percent = 0,    // how often a host crashes soon after it's given work
+  validator_crashes: Size = 0,  // A run with too few uploads has fewer.
+}
+
+pub data Scenario {
+  seed: u64,
+  rules: Rules,
+  job_count: Size,
+  machines: List<Machine>,
+  noise: u32,
+  faults: Faults,
+}
+
+pub fn Scenario.project(self) -> Project {
+  Project { rules: @rules, owners: @machines.map(machine => machine.owner), job_count: @job_count }
+}
+
+pub fn Scenario.folding(self) -> Folding {
+  Folding { seed: @seed, score_count: @rules.score_count, noise: @noise }
+}
+
+pub type Event =
+  | saved(Entry)  // The entry is on disk, where no crash can undo it.
+  | replied(HostId, Reply)
+  | repeated_upload(JobId, HostId)
+  | validator_crashed
+  | validator_restarted
+  | host_crashed(HostId)
+
+pub data Tally { repeated_uploads: Int = 0, validator_crashes: Int = 0, host_crashes: Int = 0 }
+
+// The ledger is the one that's read back from the disk when the run has ended.
+pub data Outcome { ledger: Ledger, traffic: Traffic, tally: Tally }
+
+type Action =
+  | wake(HostId)
+  | deliver_request(HostId, Request)
+  | deliver_reply(HostId, Reply)
+  | sync
+  | crash_validator
+  | restart_validator
+  | crash_host(HostId)
+
+type World {
+  scenario: Scenario,
+  rng: Rng,
+  network: Network,
+  hosts: List<Host>,
+  agenda: Agenda<Action> = Agenda.new(),
+  disk: Disk = Disk.new(),
+  server: Server? = none,  // This is none while the validator is down.
+  is_crash_coming: Bool = false,
+  bytes_saved: Size = 0,
+  uploads_saved: Int = 0,
+  last_saved: Duration = 0s,
+  tally: Tally = Tally {},
+  events: List<Event> = [],  // those of the current action
+}
+
+// Calls `observe` with each event and its time.
+pub fn run<E>(scenario: Scenario, observe: fn(Duration, Event) fails E) -> Outcome {
+  var world = World.new(scenario)
+  while world.agenda.next() is some(action) {
+    if world.is_over() { break }
+    world.perform(action)
+    for event in world.events { observe(world.agenda.now, event) }
+    world.events.clear()
+  }
+
+  restarted = Server.start(scenario.project(), edit world.disk)
+  Outcome { ledger: restarted.validator.ledger, traffic: world.network.traffic, tally: world.tally }
+}
+
+fn World.new(scenario: Scenario) -> World {
+  var rng = random.new(scenario.seed)
+  faults = scenario.faults
+  network = Network.new(faults.loss, faults.duplicates, random.new(rng.next()))
+  hosts = scenario.machines.map(each_machine => {
+    Host.new(each_machine.owner, each_machine.behavior, random.new(rng.next()))
+  })
+
+  var world = World { scenario, rng, network, hosts }
+  world.start_server()
+  for id in 0..scenario.machines.size { world.agenda.add(0s, :wake(id)) }
+  world
+}
+
+fn World.is_over(self) -> Bool {
+  @agenda.now - @last_saved > quiet_time and @bytes_saved == @disk.contents.size
+}
+
+fn World.perform(edit self, action: Action) {
+  now = @agenda.now
+  match action {
+    :wake(id) => {
+      folding = @scenario.folding()
+      var requests = List<Request>()
+      @step_host(id, (edit woken) => requests = woken.wake(now, folding))
+      for request in requests { @send(:deliver_request(id, request)) }
+    }
+    :deliver_request(id, request) => @deliver_request(id, request)
+    :deliver_reply(id, reply) => {
+      @step_host(id, (edit receiver) => receiver.receive(now, reply))
+      if reply is :work(_) { @maybe_crash_host(id) }
+    }
+    :sync => @sync()
+    :crash_validator => {
+      @server = none
+      @disk.crash(edit @rng)
+      @is_crash_coming = false
+      @tally.validator_crashes += 1
+      @events.push(:validator_crashed)
+      @agenda.add(restart_time, :restart_validator)
+    }
+    :restart_validator => {
+      @events.push(:validator_restarted)
+      @start_server()
+    }
+    :crash_host(id) => {
+      @step_host(id, (edit crashed) => crashed.crash(now))
+      @tally.host_crashes += 1
+      @events.push(:host_crashed(id))
+    }
+  }
+}
+
+fn World.send(edit self, delivery: Action) {
+  for delay in @network.send() { @agenda.add(delay, delivery) }
+}
+
+// If the step moves the host's alarm, the old wake-up stays on the agenda, and the host ignores it.
+fn World.step_host(edit self, id: HostId, step: fn(edit Host)) {
+  before = @hosts[id].alarm
+  step(edit @hosts[id])
+  if @hosts[id].alarm is some(due) and before != due { @agenda.add(due - @agenda.now, :wake(id)) }
+}
+
+fn World.deliver_request(edit self, id: HostId, request: Request) {
+  edit running = @server else return
+  var is_new_upload = false
+  if request is :upload(job_id, _) and running.validator.ledger.jobs.get(job_id) is some(job) {
+    if job.uploads.has(id) {
+      @tally.repeated_uploads += 1
+      @events.push(:repeated_upload(job_id, id))
+    } else {
+      is_new_upload = job.assignments.has(id)
+    }
+  }
+
+  if not running.needs_sync() { @agenda.add(sync_time, :sync) }
+  running.receive(edit @disk, @agenda.now, id, request)
+  if is_new_upload { @maybe_crash_validator() }
+}
+
+fn World.sync(edit self) {
+  edit running = @server else return
+  replies = running.sync(edit @disk)
+  @note_saved_entries()
+  for (id, reply) in replies {
+    @events.push(:replied(id, reply))
+    @send(:deliver_reply(id, reply))
+  }
+}
+
+fn World.start_server(edit self) {
+  @server = Server.start(@scenario.project(), edit @disk)
+  @note_saved_entries()
+}
+
+// This reads the disk, so that it reports what's really safe and not what the validator believes.
+fn World.note_saved_entries(edit self) {
+  saved = journal.decode(@disk.contents[@bytes_saved..@disk.synced])
+  @bytes_saved += saved.size
+  for entry in saved.entries {
+    if entry is :uploaded(_, _, _) { @uploads_saved += 1 }
+    @last_saved = @agenda.now
+    @events.push(:saved(entry))
+  }
+}
+
+// Spreads the crashes over the uploads that a run needs. Each strikes where it can do most harm:
+// just after an upload, and as likely before its sync as after.
+fn World.maybe_crash_validator(edit self) {
+  if @is_crash_coming { return }
+  crashes_left = @scenario.faults.validator_crashes - @tally.validator_crashes
+  uploads_needed = @scenario.job_count * min(Int(@scenario.rules.quorum), @hosts.size)
+  if @rng.below(max(uploads_needed - @uploads_saved, 1)) >= crashes_left { return }
+  @is_crash_coming = true
+  @agenda.add(@random_delay(sync_time * 2), :crash_validator)
+}
+
+fn World.maybe_crash_host(edit self, id: HostId) {
+  is_gone = @hosts[id].alarm is none
+  if is_gone or @rng.below(100) >= @scenario.faults.host_crashes { return }
+  @agenda.add(@random_delay(20s), :crash_host(id))
+}
+
+fn World.random_delay(edit self, limit: Duration) -> Duration {
+  Duration.from_ms(@rng.below(limit.ms()))
+}

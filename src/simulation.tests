@@ -1,0 +1,59 @@
+import ./record { Record }
+
+const rough = Faults { loss: 20, duplicates: 20, host_crashes: 15, validator_crashes: 4 }
+
+fn scenario_of(seed: u64, machines: [(OwnerId, Behavior)], faults: Faults = rough) -> Scenario {
+  Scenario {
+    seed,
+    rules: Rules { quorum: 2, tolerance: 5, score_count: 3 },
+    job_count: 8,
+    machines: machines.map(((owner, behavior)) => Machine { owner, behavior }),
+    noise: 2,
+    faults,
+  }
+}
+
+fn outcome_of(scenario: Scenario) -> Outcome {
+  run(scenario, (_, _) => {})
+}
+
+fn accepted_count(outcome: Outcome) -> Int {
+  outcome.ledger.jobs.count(job => job.accepted is not none)
+}
+
+test "two honest owners finish every job and are paid once for each, despite faults" (seed: u64) {
+  outcome = outcome_of(scenario_of(seed, [(0, :honest), (1, :slow)]))
+  expect accepted_count(outcome) == 8
+  expect outcome.ledger.records == [Record { valid: 8 }, Record { valid: 8 }]
+}
+
+test "one owner can't settle anything" (seed: u64) {
+  outcome = outcome_of(scenario_of(seed, [(0, :honest), (0, :honest), (0, :honest)]))
+  expect accepted_count(outcome) == 0
+  expect outcome.ledger.jobs.all(job => job.uploads.size == 3)
+  expect outcome.ledger.records.all(record => record.credit() == 0)
+}
+
+test "an owner's one sound machine is reached behind their bad ones" (seed: u64) {
+  machines: List<(OwnerId, Behavior)> = [
+    (0, :cheat),
+    (0, :cheat),
+    (0, :quitter),
+    (0, :slow),
+    (1, :honest),
+  ]
+  expect accepted_count(outcome_of(scenario_of(seed, machines))) == 8
+}
+
+test "a run ends even if no message arrives" {
+  outcome = outcome_of(scenario_of(1, [(0, :honest), (1, :honest)], Faults { loss: 100 }))
+  expect accepted_count(outcome) == 0 and outcome.traffic.lost == outcome.traffic.sent
+}
+
+test "the faults really happen, and a seed repeats its run" {
+  scenario = scenario_of(1, [(0, :honest), (1, :honest), (2, :faulty)])
+  outcome = outcome_of(scenario)
+  expect outcome.tally.validator_crashes == 4
+  expect outcome.tally.host_crashes > 0 and outcome.tally.repeated_uploads > 0
+  expect outcome_of(scenario) == outcome
+}
