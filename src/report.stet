@@ -1,0 +1,107 @@
+// The text that the command prints. Jobs are numbered from 1 in it.
+import unicode
+import ./ledger { JobId, Ledger, Reason }
+import ./quorum { HostId }
+import ./scheduler
+import ./scores { matches }
+import ./simulation { Outcome, Scenario }
+
+const after_every_deadline = Duration.from_ms(Int.max_value())
+
+table describe(reason: Reason) -> Str {
+  :too_few      => "there are too few results"
+  :overdue      => "a result is overdue"
+  :conflict     => "results conflict"
+  :shared_owner => "agreeing machines share an owner"
+  :poor_record  => "a host has a poor record"
+}
+
+// Gives the verdicts on each job, then the hosts' credit, and then the run's totals. `names` has
+// the name of each host.
+pub fn write<E>(scenario: Scenario, names: [Text], outcome: Outcome, add: fn([u8]) fails E) {
+  for id in 0..scenario.job_count {
+    add("Job {id + 1}: {conclusion(scenario, outcome.ledger, id)}\n")
+    add(verdicts(names, outcome.ledger, id))
+    add("\n")
+  }
+
+  add(credits(scenario, names, outcome.ledger))
+  add("\n")
+  add(totals(scenario, outcome))
+}
+
+fn conclusion(scenario: Scenario, ledger: Ledger, id: JobId) -> Text {
+  accepted = ledger.jobs[id].accepted else {
+    reason = scheduler.reason_to_ask(ledger, id, after_every_deadline)
+      else panic("the validator accepts every quorum")
+    return "undecided, because {describe(reason)}"
+  }
+
+  if not is_wrong(scenario, ledger, id) { return "accepted {accepted.answer}" }
+  "accepted {accepted.answer}, but the truth is {scenario.folding().true_scores(id)}"
+}
+
+// Whether the job has an answer that no honest result could match. Only a simulation can know this.
+fn is_wrong(scenario: Scenario, ledger: Ledger, id: JobId) -> Bool {
+  accepted = ledger.jobs[id].accepted else return false
+  truth = scenario.folding().true_scores(id)
+  not matches(accepted.answer, truth, scenario.rules.tolerance + scenario.noise)
+}
+
+// One indented row for each assignment, in the order that they were made.
+fn verdicts(names: [Text], ledger: Ledger, id: JobId) -> Text {
+  job = ledger.jobs[id]
+  var rows = List<List<Text>>()
+  for host, assignment in job.assignments {
+    var row: List<Text> = ["  {names[host]}", verdict(ledger, id, host)]
+    row.push(if job.uploads.get(host) is some(upload) { "{upload.scores}" } else { "-" })
+    if assignment.reason != :too_few { row.push("asked because {describe(assignment.reason)}") }
+    rows.push(row)
+  }
+
+  unicode.format_table(rows, [])
+}
+
+fn verdict(ledger: Ledger, id: JobId, host: HostId) -> Text {
+  job = ledger.jobs[id]
+  upload = job.uploads.get(host) else return "no result"
+  judged = job.verdict(host, ledger.project.rules.tolerance) else return "pending"
+  if upload.is_late { return "{judged.name}, late" }
+  if job.accepted is some(accepted) and accepted.quorum.any(ballot => ballot.host == host) {
+    return "{judged.name}, in quorum"
+  }
+
+  judged.name
+}
+
+fn credits(scenario: Scenario, names: [Text], ledger: Ledger) -> Text {
+  var rows: List<List<Text>> = [["Host", "Kind", "Record", "Valid", "Invalid", "Credit"]]
+  for host, record in ledger.records {
+    rows.push([
+      names[host],
+      scenario.machines[host].behavior.name,
+      record.standing().name,
+      "{record.valid}",
+      "{record.invalid}",
+      "{record.credit()}",
+    ])
+  }
+
+  unicode.format_table(rows, [:left, :left, :left, :right, :right, :right])
+}
+
+fn totals(scenario: Scenario, outcome: Outcome) -> Text {
+  Outcome { ledger, traffic, tally } = outcome
+  accepted = ledger.jobs.count(job => job.accepted is not none)
+  stored = ledger.jobs.sum(job => job.uploads.size)
+  var wrong = 0
+  for id in 0..ledger.jobs.size { wrong += Int(is_wrong(scenario, ledger, id)) }
+
+  """
+    Jobs:     {accepted} accepted ({wrong} wrong), {ledger.jobs.size - accepted} undecided
+    Uploads:  {stored} stored, {tally.repeated_uploads} ignored as repeats
+    Messages: {traffic.sent} sent, {traffic.lost} lost, {traffic.duplicated} duplicated
+    Crashes:  {tally.validator_crashes} of the validator, {tally.host_crashes} of hosts
+
+    """
+}
