@@ -39,6 +39,8 @@ pub fn Host.new(owner: OwnerId, behavior: Behavior, take rng: Rng) -> Host {
   Host { owner, behavior, rng }
 }
 
+pub fn Host.has_gone(self) -> Bool { @state is :gone }
+
 // Returns the requests to send, if the alarm is due.
 pub fn Host.wake(edit self, now: Duration, folding: Folding) -> List<Request> {
   if not (@alarm is some(due) and due <= now) { return [] }
@@ -68,7 +70,7 @@ pub fn Host.receive(edit self, now: Duration, reply: Reply) {
 
 // Forgets the work in hand, and any result that hasn't been acknowledged.
 pub fn Host.crash(edit self, now: Duration) {
-  if @state is :gone { return }
+  if @has_gone() { return }
   @ask_at(now + reboot_time)
 }
 

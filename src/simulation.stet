@@ -16,8 +16,8 @@ import ./validator { Entry }
 const sync_time = 200ms
 const restart_time = 5s
 
-// Hosts never stop asking for work, so a run ends once nothing has been saved for this long. It's
-// many times the longest deadline, work time or delay.
+// A run that can't finish its jobs ends once nothing has been saved for this long. It's many times
+// the longest deadline, work time or delay.
 const quiet_time = 1h
 
 pub data Machine { owner: OwnerId, behavior: Behavior }
@@ -78,7 +78,9 @@ type World {
   server: Server? = none,  // This is none while the validator is down.
   is_crash_coming: Bool = false,
   bytes_saved: Size = 0,
+  assignments_saved: Int = 0,
   uploads_saved: Int = 0,
+  answers_saved: Int = 0,
   last_saved: Duration = 0s,
   tally: Tally = Tally {},
   events: List<Event> = [],  // those of the current action
@@ -113,7 +115,14 @@ fn World.new(scenario: Scenario) -> World {
 }
 
 fn World.is_over(self) -> Bool {
-  @agenda.now - @last_saved > quiet_time and @bytes_saved == @disk.contents.size
+  if @is_crash_coming or @server is none or @bytes_saved < @disk.contents.size { return false }
+  @is_all_done() or @agenda.now - @last_saved > quiet_time
+}
+
+// Every job has its answer, and no late result is still to come.
+fn World.is_all_done(self) -> Bool {
+  @answers_saved == @scenario.job_count
+    and @assignments_saved == @uploads_saved + @hosts.count(volunteer => volunteer.has_gone())
 }
 
 fn World.perform(edit self, action: Action) {
@@ -199,7 +208,12 @@ fn World.note_saved_entries(edit self) {
   saved = journal.decode(@disk.contents[@bytes_saved..@disk.synced])
   @bytes_saved += saved.size
   for entry in saved.entries {
-    if entry is :uploaded(_, _, _) { @uploads_saved += 1 }
+    match entry {
+      :assigned(_, _, _) => @assignments_saved += 1
+      :uploaded(_, _, _) => @uploads_saved += 1
+      :accepted(_, _) => @answers_saved += 1
+    }
+
     @last_saved = @agenda.now
     @events.push(:saved(entry))
   }
@@ -217,8 +231,7 @@ fn World.maybe_crash_validator(edit self) {
 }
 
 fn World.maybe_crash_host(edit self, id: HostId) {
-  is_gone = @hosts[id].alarm is none
-  if is_gone or @rng.below(100) >= @scenario.faults.host_crashes { return }
+  if @hosts[id].has_gone() or @rng.below(100) >= @scenario.faults.host_crashes { return }
   @agenda.add(@random_delay(20s), :crash_host(id))
 }
 

@@ -50,6 +50,11 @@ test "a run ends even if no message arrives" {
   expect accepted_count(outcome) == 0 and outcome.traffic.lost == outcome.traffic.sent
 }
 
+test "a run ends as soon as its work is done" {
+  outcome = outcome_of(scenario_of(1, [(0, :honest), (1, :honest), (2, :quitter)], Faults {}))
+  expect accepted_count(outcome) == 8 and outcome.traffic.sent < 200
+}
+
 test "the faults really happen, and a seed repeats its run" {
   scenario = scenario_of(1, [(0, :honest), (1, :honest), (2, :faulty)])
   outcome = outcome_of(scenario)
@@ -129,6 +134,10 @@ fn Auditor.check_end(self, ledger: Ledger) {
   machines = @scenario.machines
   for id in 0..machines.size { expect ledger.records[id] == @record(id) }
   for (job, id), scores in @results { expect ledger.jobs[job].uploads[id].scores == scores }
+  for (job, id) in @assigned {
+    expect machines[id].behavior == :quitter or @results.has((job, id))
+  }
+
   for job in 0..@scenario.job_count {
     if @answers.get(job) is some(answer) {
       expect ledger.jobs[job].accepted is some(accepted) and accepted.answer == answer
