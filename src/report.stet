@@ -33,7 +33,6 @@ pub fn write<E>(scenario: Scenario, names: [Text], outcome: Outcome, add: fn([u8
 fn conclusion(scenario: Scenario, ledger: Ledger, id: JobId) -> Text {
   accepted = ledger.jobs[id].accepted else {
     reason = scheduler.reason_to_ask(ledger, id, after_every_deadline)
-      else panic("the validator accepts every quorum")
     return "undecided, because {describe(reason)}"
   }
 

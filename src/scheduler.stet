@@ -1,8 +1,7 @@
 // When a job needs another result, and which hosts may be asked for it.
 import ./ledger { Job, JobId, Ledger, Reason }
-import ./quorum { Ballot, HostId, OwnerId, Rules, total_votes }
+import ./quorum { Ballot, HostId, OwnerId }
 import ./scores { matches }
-import ./search
 
 // How long a host has before the validator stops counting on it. A later result is still taken.
 pub const time_allowed = 1m
@@ -21,27 +20,22 @@ fn awaited_hosts(job: Job, now: Duration) -> List<HostId> {
   })
 }
 
-// Says why the job needs another result. Returns none if it has an answer, or if the results that
-// are on their way could give it one.
-pub fn reason_to_ask(ledger: Ledger, id: JobId, now: Duration) -> Reason? {
-  job = ledger.jobs[id]
-  rules = ledger.project.rules
-  if job.accepted is not none { return none }
-  if job.assignments.size < rules.quorum { return :too_few }
-
-  awaited = awaited_hosts(job, now)
-  uploaded = ballots(ledger, id)
+// Whether a job that has no answer would lack a quorum even if every result that's on its way
+// agreed. `agreed_votes` are those of the strongest group among its results so far.
+pub fn needs_more(ledger: Ledger, id: JobId, agreed_votes: Int, now: Duration) -> Bool {
+  awaited = awaited_hosts(ledger.jobs[id], now)
   hoped_for = awaited.sum(host => ledger.records[host].standing().votes)
-  if total_votes(search.strongest_group(rules, uploaded)) + hoped_for >= rules.votes_needed() {
-    return none
-  }
-
-  if uploaded.size + awaited.size < rules.quorum { return :overdue }
-  obstacle(rules, uploaded)
+  agreed_votes + hoped_for < ledger.project.rules.votes_needed()
 }
 
-// Given that a job has heard from enough hosts, or expects to, says why they're no quorum.
-fn obstacle(rules: Rules, uploaded: [Ballot]) -> Reason {
+// Says why a job needs more results, given that it does.
+pub fn reason_to_ask(ledger: Ledger, id: JobId, now: Duration) -> Reason {
+  job = ledger.jobs[id]
+  rules = ledger.project.rules
+  if job.assignments.size < rules.quorum { return :too_few }
+  if job.uploads.size + awaited_hosts(job, now).size < rules.quorum { return :overdue }
+
+  uploaded = ballots(ledger, id)
   has_conflict = uploaded.any(a => {
     not rules.is_well_formed(a.scores)
       or uploaded.any(b => not matches(a.scores, b.scores, rules.tolerance))

@@ -1,4 +1,6 @@
 import ./ledger { Assignment, Project }
+import ./quorum { Rules, total_votes }
+import ./search
 
 // Hosts 0 and 1 share an owner. Each listed host is assigned job 0, with a deadline of a minute,
 // and has uploaded its scores if it has any.
@@ -13,38 +15,48 @@ fn ledger_with(results: [(HostId, List<Int>?)]) -> Ledger {
   ledger
 }
 
+// Why the job needs another result, if it does.
+fn wanted(ledger: Ledger, id: JobId, now: Duration) -> Reason? {
+  group = search.strongest_group(ledger.project.rules, ballots(ledger, id))
+  if needs_more(ledger, id, total_votes(group), now) {
+    reason_to_ask(ledger, id, now)
+  } else {
+    none
+  }
+}
+
 test "a new job is handed out until a quorum could come of it" {
-  expect reason_to_ask(ledger_with([]), 0, 0s) == :too_few
-  expect reason_to_ask(ledger_with([(0, none)]), 0, 0s) == :too_few
-  expect reason_to_ask(ledger_with([(0, none), (2, none)]), 0, 0s) is none
+  expect wanted(ledger_with([]), 0, 0s) == :too_few
+  expect wanted(ledger_with([(0, none)]), 0, 0s) == :too_few
+  expect wanted(ledger_with([(0, none), (2, none)]), 0, 0s) is none
 }
 
 test "a host that misses its deadline is replaced" {
   ledger = ledger_with([(0, [7]), (2, none)])
-  expect reason_to_ask(ledger, 0, 59s) is none
-  expect reason_to_ask(ledger, 0, 1m) == :overdue
+  expect wanted(ledger, 0, 59s) is none
+  expect wanted(ledger, 0, 1m) == :overdue
 }
 
 test "a conflict calls for one more result" {
-  expect reason_to_ask(ledger_with([(0, [7]), (2, [13])]), 0, 0s) == :conflict
-  expect reason_to_ask(ledger_with([(0, [7]), (2, [13]), (3, none)]), 0, 0s) is none
-  expect reason_to_ask(ledger_with([(0, [7, 7]), (2, [7, 7])]), 0, 0s) == :conflict
+  expect wanted(ledger_with([(0, [7]), (2, [13])]), 0, 0s) == :conflict
+  expect wanted(ledger_with([(0, [7]), (2, [13]), (3, none)]), 0, 0s) is none
+  expect wanted(ledger_with([(0, [7, 7]), (2, [7, 7])]), 0, 0s) == :conflict
 }
 
 test "agreement between one owner's machines calls for another result" {
-  expect reason_to_ask(ledger_with([(0, [7]), (1, [7])]), 0, 0s) == :shared_owner
+  expect wanted(ledger_with([(0, [7]), (1, [7])]), 0, 0s) == :shared_owner
 }
 
 test "a poor record calls for another result" {
   var ledger = ledger_with([(0, [7]), (2, [7]), (3, [99])])
   ledger.accept(0, [0, 2])
-  expect reason_to_ask(ledger, 0, 0s) is none
+  expect not is_open_to(ledger.jobs[0], 4)
 
   for host in [3, 4] {
     ledger.assign(1, host, Assignment { deadline: 1m, reason: :too_few })
   }
 
-  expect reason_to_ask(ledger, 1, 0s) == :poor_record
+  expect wanted(ledger, 1, 0s) == :poor_record
 }
 
 test "an owner who has had two copies waits for their deadlines" {

@@ -3,7 +3,7 @@
 import bytes { Bytes }
 import ./ledger { Assignment, JobId, Ledger, Project }
 import ./protocol { Reply, Request }
-import ./quorum { HostId }
+import ./quorum { HostId, total_votes }
 import ./scheduler
 import ./scores { Scores }
 import ./search
@@ -23,19 +23,23 @@ type HostState {
 pub type Validator {
   pub readonly ledger: Ledger,
   hosts: List<HostState>,
-  to_review: Deque<JobId> = Deque(),  // jobs that may have gained a quorum
+  // The votes of each open job's strongest group. The search is too slow to repeat for each
+  // request.
+  agreed_votes: List<Int>,
+  to_review: Deque<JobId> = Deque(),  // jobs whose strongest group may have changed
   new_entries: List<Entry> = [],
 }
 
 // Starts from the entries of earlier runs. Fails if the ledger refuses one of them.
 pub fn Validator.recover(project: Project, entries: [Entry]) -> Validator {
   hosts = List.filled(project.owners.size, HostState {})
-  var validator = Validator { ledger: Ledger.new(project), hosts }
+  agreed_votes = List.filled(project.job_count, 0)
+  var validator = Validator { ledger: Ledger.new(project), hosts, agreed_votes }
   for entry in entries { validator.apply(entry) }
 
   // A crash can come between an upload and the acceptance that it led to.
   for id in 0..project.job_count { validator.to_review.push_back(id) }
-  validator.accept_quorums()
+  validator.review_jobs()
   validator
 }
 
@@ -63,8 +67,9 @@ fn Validator.find_work(edit self, now: Duration, host: HostId) -> Reply {
       continue
     }
 
+    if not scheduler.needs_more(@ledger, id, @agreed_votes[id], now) { continue }
     if scheduler.has_had_share(@ledger, id, owner, now) { continue }
-    reason = scheduler.reason_to_ask(@ledger, id, now) else continue
+    reason = scheduler.reason_to_ask(@ledger, id, now)
     @decide(:assigned(id, host, Assignment { deadline: now + scheduler.time_allowed, reason }))
     return :work(id)
   }
@@ -79,27 +84,28 @@ fn Validator.take_upload(edit self, id: JobId, host: HostId, scores: Scores) -> 
 
   @decide(:uploaded(id, host, scores))
   @to_review.push_back(id)
-  @accept_quorums()
+  @review_jobs()
   :received(id)
 }
 
-fn Validator.accept_quorums(edit self) {
+fn Validator.review_jobs(edit self) {
   rules = @ledger.project.rules
   while @to_review.pop_front() is some(id) {
     if @ledger.jobs[id].accepted is not none { continue }
     group = search.strongest_group(rules, scheduler.ballots(@ledger, id))
+    @agreed_votes[id] = total_votes(group)
     if rules.is_quorum(group) { @decide(:accepted(id, group.map(ballot => ballot.host))) }
   }
 }
 
 fn Validator.decide(edit self, take entry: Entry) {
-  were_poor = @hosts_judged_by(entry).filter(host => @ledger.records[host].standing() == :poor)
+  standings = @hosts_judged_by(entry).map(host => (host, @ledger.records[host].standing()))
   @apply(entry) catch refusal { panic("the ledger refused a decision: {refusal}") }
   @new_entries.push(entry)
 
-  // When a host's record recovers, its results for other jobs count for more.
-  for host in were_poor {
-    if @ledger.records[host].standing() == :poor { continue }
+  // When a host's standing changes, so does the weight of its results for other jobs.
+  for (host, before) in standings {
+    if @ledger.records[host].standing() == before { continue }
     for id, job in @ledger.jobs {
       if job.accepted is none and job.uploads.has(host) { @to_review.push_back(id) }
     }

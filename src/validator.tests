@@ -87,6 +87,13 @@ test "entries that break the rules aren't replayed" {
   expect Validator.recover(project_of(1), [:uploaded(0, 0, [1])]) fails :not_assigned
 }
 
+fn Validator.check_agreed_votes(self) {
+  for id, job in @ledger.jobs {
+    group = search.strongest_group(@ledger.project.rules, scheduler.ballots(@ledger, id))
+    expect job.accepted is not none or @agreed_votes[id] == total_votes(group)
+  }
+}
+
 // With a quorum of two: two good hosts, or one and two poor ones, or four poor ones.
 fn model_has_quorum(ledger: Ledger, id: JobId) -> Bool {
   uploads = ledger.jobs[id].uploads
@@ -117,6 +124,7 @@ test "whatever hosts send, no quorum is left waiting, and a replay gives the sam
       expect job.accepted is not none or not model_has_quorum(validator.ledger, each_id)
     }
 
+    validator.check_agreed_votes()
     entries.append(validator.take_entries())
   }
 
