@@ -1,5 +1,5 @@
 // Looks for a quorum among a job's results. The search only proposes a group: the ledger checks it.
-import ./quorum { Ballot, OwnerId, Rules, total_votes }
+import ./quorum { Ballot, Rules, total_votes }
 
 // Returns a quorum if the ballots hold one, or else the agreeing group with the most votes. Hosts
 // with good records come first in it, and otherwise the ballots keep their order.
@@ -17,9 +17,10 @@ pub fn strongest_group(rules: Rules, ballots: [Ballot]) -> List<Ballot> {
 fn extend(rules: Rules, edit group: List<Ballot>, candidates: [Ballot], edit best: List<Ballot>) {
   votes = total_votes(group)
   if votes > total_votes(best) { best = copy group }
+  limits = vote_limits(rules, candidates)
   for at, candidate in candidates {
     if total_votes(best) >= rules.votes_needed() { return }
-    if votes + most_votes(candidates[at..]) <= total_votes(best) { return }
+    if votes + limits[at] <= total_votes(best) { return }
     remaining = candidates[at + 1..].filter(other => rules.confirms(candidate, other))
     group.push(candidate)
     extend(rules, edit group, remaining, edit best)
@@ -27,15 +28,26 @@ fn extend(rules: Rules, edit group: List<Ballot>, candidates: [Ballot], edit bes
   }
 }
 
-// The most that these candidates could add to a group, which has room for one from each owner. They
-// are sorted, so an owner's first is their strongest.
-fn most_votes(candidates: [Ballot]) -> Int {
-  var owners = Set<OwnerId>(), votes = 0
-  for candidate in candidates {
-    if owners.has(candidate.owner) { continue }
-    owners.add(candidate.owner)
-    votes += candidate.standing.votes
+// For each position, a limit on the votes that the candidates from there on could add to a group.
+//
+// This is the usual coloring bound. The candidates are sorted into classes in which no two confirm
+// each other, so a group has room for one from each class.
+fn vote_limits(rules: Rules, candidates: [Ballot]) -> List<Int> {
+  var limits = List.filled(candidates.size, 0), classes = List<Class>()
+  for at, candidate in reverse candidates {
+    fitting = classes.find_where(class => {
+      not class.members.any(member => rules.confirms(candidate, candidates[member]))
+    })
+
+    if fitting is none { classes.push(Class {}) }
+    edit class = classes[fitting else (classes.size - 1)]
+    class.members.push(at)
+    class.most_votes = max(class.most_votes, candidate.standing.votes)
+    limits[at] = classes.sum(each_class => each_class.most_votes)
   }
 
-  votes
+  limits
 }
+
+// The members are positions among the candidates.
+type Class { members: List<Int> = [], most_votes: Int = 0 }

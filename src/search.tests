@@ -1,5 +1,5 @@
 import random
-import ./quorum { Standing }
+import ./quorum { OwnerId, Standing }
 
 const triples = Rules { quorum: 3, tolerance: 5, score_count: 1 }
 
@@ -32,6 +32,24 @@ test "hosts with good records are preferred" {
 test "many machines of too few owners are ruled out quickly" {
   ballots = ballots_of(List.filled_by(400, host => (Size(host % 20), 7)))
   expect strongest_group(Rules { ..triples, quorum: 21 }, ballots).size == 20
+}
+
+test "many results that nearly all match are ruled out quickly" {
+  // Each result conflicts with just one other, so there are 2^40 groups of 40.
+  ballots = List.filled_by(80, host => Ballot {
+    host,
+    owner: host,
+    standing: :good,
+    scores: List.filled_by(40, at => if at != host / 2 {
+      0
+    } else if host % 2 == 0 {
+      -3
+    } else {
+      3
+    }),
+  })
+
+  expect strongest_group(Rules { quorum: 41, tolerance: 5, score_count: 40 }, ballots).size == 40
 }
 
 // The votes of a group, or 0 if some pair doesn't match or shares an owner.
