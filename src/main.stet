@@ -37,6 +37,7 @@ data Options {
   duplicates: Percent = 10,   // percentage of the others that arrive twice
   host_crashes: Percent = 5,  // percentage of the times that a host crashes when given work
   crashes: u32 = 2,           // how many times the validator crashes, at most
+  trace: Bool,                // first print what happens, as it happens
 }
 
 Options is cli.Cli { hosts as "OWNER:KIND" }
@@ -66,7 +67,11 @@ fn main() -> u8 {
 
   scenario = options.scenario(roster)
   io.with_stdout(add => {
-    outcome = simulation.run(scenario, (_, _) => {})
+    outcome = simulation.run(scenario, (now, event) => {
+      if options.trace and report.trace_line(roster.names, now, event) is some(line) { add(line) }
+    })
+
+    if options.trace { add("\n") }
     report.write(scenario, roster.names, outcome, add)
   }) catch e {
     return io.report(3, "validator: the output is incomplete: {e}")

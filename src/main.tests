@@ -61,3 +61,14 @@ test "a mistake in the command line exits with 2" with scenarios {
     expect finished.exit_code == 2 and finished.stdout == "" and finished.stderr.contains(message)
   })
 }
+
+const traced_output: [u8] = embed "../test/traced.out"
+
+test "a trace tells the story, and leaves the report as it was" with scenarios {
+  arguments = "--jobs 1 --crashes 1 --seed 3 ann:honest bob:honest mal:cheat"
+  with_tool(() => {
+    traced = output_of("--trace {arguments}")
+    expect traced.bytes == traced_output
+    expect traced.ends_with("\n\n{output_of(arguments)}")
+  })
+}

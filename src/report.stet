@@ -4,7 +4,7 @@ import ./ledger { JobId, Ledger, Reason }
 import ./quorum { HostId }
 import ./scheduler
 import ./scores { matches }
-import ./simulation { Outcome, Scenario }
+import ./simulation { Event, Outcome, Scenario }
 
 const after_every_deadline = Duration.from_ms(Int.max_value())
 
@@ -103,4 +103,25 @@ fn totals(scenario: Scenario, outcome: Outcome) -> Text {
     Crashes:  {tally.validator_crashes} of the validator, {tally.host_crashes} of hosts
 
     """
+}
+
+// Returns none for a routine reply, which would crowd out the rest.
+pub fn trace_line(names: [Text], now: Duration, event: Event) -> Text? {
+  description = match event {
+    :saved(:assigned(id, host, assignment)) => {
+      "job {id + 1} goes to {names[host]}, because {describe(assignment.reason)}"
+    }
+    :saved(:uploaded(id, host, scores)) => "{names[host]} uploads {scores} for job {id + 1}"
+    :saved(:accepted(id, hosts)) => {
+      "job {id + 1} is accepted from {hosts.map(host => names[host]).join(", ")}"
+    }
+    :repeated_upload(id, host) => "{names[host]} uploads job {id + 1} again, which is ignored"
+    :replied(host, :not_yours(id)) => "{names[host]} uploads job {id + 1} unasked, which is refused"
+    :replied(_, _) => return none
+    :validator_crashed => "the validator crashes"
+    :validator_restarted => "the validator restarts from its journal"
+    :host_crashed(host) => "{names[host]} crashes"
+  }
+
+  "{now.float_seconds().to_fixed(1).pad_start(7)}s  {description}\n"
 }

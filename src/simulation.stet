@@ -77,6 +77,7 @@ type World {
   disk: Disk = Disk.new(),
   server: Server? = none,  // This is none while the validator is down.
   is_crash_coming: Bool = false,
+  held_repeats: List<(JobId, HostId)> = [],  // reported once the uploads that they repeat are saved
   bytes_saved: Size = 0,
   assignments_saved: Int = 0,
   uploads_saved: Int = 0,
@@ -142,6 +143,7 @@ fn World.perform(edit self, action: Action) {
     :sync => @sync()
     :crash_validator => {
       @server = none
+      @held_repeats.clear()
       @disk.crash(edit @rng)
       @is_crash_coming = false
       @tally.validator_crashes += 1
@@ -176,8 +178,7 @@ fn World.deliver_request(edit self, id: HostId, request: Request) {
   var is_new_upload = false
   if request is :upload(job_id, _) and running.validator.ledger.jobs.get(job_id) is some(job) {
     if job.uploads.has(id) {
-      @tally.repeated_uploads += 1
-      @events.push(:repeated_upload(job_id, id))
+      @held_repeats.push((job_id, id))
     } else {
       is_new_upload = job.assignments.has(id)
     }
@@ -192,6 +193,11 @@ fn World.sync(edit self) {
   edit running = @server else return
   replies = running.sync(edit @disk)
   @note_saved_entries()
+  for (job_id, id) in replace(edit @held_repeats, []) {
+    @tally.repeated_uploads += 1
+    @events.push(:repeated_upload(job_id, id))
+  }
+
   for (id, reply) in replies {
     @events.push(:replied(id, reply))
     @send(:deliver_reply(id, reply))

@@ -126,6 +126,7 @@ fn Auditor.observe(edit self, event: Event) {
     // No host is told anything that isn't safely on disk.
     :replied(id, :work(job)) => { expect @assigned.has((job, id)) }
     :replied(id, :received(job)) => { expect @results.has((job, id)) }
+    :repeated_upload(job, id) => { expect @results.has((job, id)) }
     else => {}
   }
 }
