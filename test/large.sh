@@ -1,0 +1,24 @@
+#!/bin/sh
+# Runs the built program, $PROGRAM, on many jobs and on many hosts.
+set -eu
+
+# Checks how many jobs were accepted, and that the credit is 10 for each result that's shown as valid.
+check_run() {
+  jobs=$1
+  shift
+  "$PROGRAM" --jobs "$jobs" "$@" > out
+  grep -qF "$jobs accepted (0 wrong), 0 undecided" out || { tail -4 out; exit 1; }
+  awk '
+    /^  / && $2 ~ /^valid/ { earned[$1] += 10 }
+    /^[a-z0-9]+-[0-9]+ / { hosts += 1; if ($6 != earned[$1] + 0) { print "wrong credit: " $0; bad = 1 } }
+    END { exit bad || hosts == 0 }
+  ' out
+}
+
+# Prints 1,000 hosts of 300 owners. One of those owners cheats.
+many_hosts() {
+  awk 'BEGIN { for (i = 0; i < 1000; i++) print "o" i % 300 (i % 300 ? ":honest" : ":cheat") }'
+}
+
+check_run 100000 --crashes 10
+check_run 20000 --quorum 3 $(many_hosts)
