@@ -16,3 +16,20 @@
 5. An assignment earns credit at most once, however often it is uploaded, and only if it is valid.
 6. A result that the validator has acknowledged is never lost.
 7. While a job lacks a quorum, the validator keeps asking for more results.
+
+## Other rules
+- The accepted answer is the quorum's earliest result from a host with a good record, or its earliest
+  of all if it has no such host.
+- A result with the wrong number of scores never joins a quorum. Like any other, it's pending until
+  the job has an answer.
+- A job that never gets an answer earns nobody credit.
+- A new host has a good record, and a missed deadline doesn't count against one. Records belong to
+  hosts, and not to owners.
+- A host has one assignment at a time, and gets each job at most once. After a minute the validator
+  stops counting on it, and asks another.
+- An owner gets at most two copies of a job in any minute.
+- The validator knows each host's real owner, and which host a message came from.
+- An owner's name has only the letters a to z and digits, so that it has one spelling.
+- A run ends when all of its work is done, or when nothing has been saved for a simulated hour. Jobs
+  that are still open are then reported as undecided.
+- The command exits with 0 whatever the verdicts are, and with 2 for a mistake in its command line.
