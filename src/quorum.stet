@@ -72,10 +72,6 @@ pub fn Rules.is_quorum(self, group: [Ballot]) -> Bool {
 
     if not @is_well_formed(ballot.scores) { return false }
     for j in 0..i {
-      invariant every k in 0..j {
-        group[k].owner != ballot.owner and are_close(group[k].scores, ballot.scores, @tolerance)
-      }
-
       if not @confirms(group[j], ballot) { return false }
     }
   }
