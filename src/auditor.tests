@@ -2,17 +2,19 @@
 // code.
 import random
 import ./host { Behavior }
-import ./ledger { Ledger }
+import ./ledger { Assignment, Ledger, Reason }
 import ./quorum { HostId, Rules }
 import ./record { Record }
 import ./simulation { Event, Faults, Machine, Scenario }
+import ./validator { Entry }
 
-// The keys are a job and a host.
+// A pair of numbers is a job and a host. The maps are in the order that things happened.
 pub type Auditor {
   scenario: Scenario,
-  assigned: Set<(Int, Int)> = Set(),
+  assigned: Map<(Int, Int), Assignment> = Map(),
   results: Map<(Int, Int), List<Int>> = Map(),
   answers: Map<Int, List<Int>> = Map(),
+  restarted_at: Duration? = none,
 }
 
 pub fn Auditor.new(scenario: Scenario) -> Auditor { Auditor { scenario } }
@@ -35,38 +37,134 @@ fn Auditor.record(self, id: Int) -> Record {
   counted
 }
 
-fn Auditor.is_quorum(self, job: Int, hosts: [HostId]) -> Bool {
-  rules = @scenario.rules
-  var halves = 0
-  for i, a in hosts {
-    scores = @results.get((job, a)) else return false
-    if scores.size != rules.score_count { return false }
-    for b in hosts[..i] {
-      if @scenario.machines[a].owner == @scenario.machines[b].owner { return false }
-      if not within(scores, @results[(job, b)], rules.tolerance) { return false }
-    }
-
-    Record { valid, invalid } = @record(a)
-    halves += if 5 * invalid > valid + invalid { 1 } else { 2 }
-  }
-
-  halves >= 2 * Int(rules.quorum)
+fn Auditor.is_poor(self, id: Int) -> Bool {
+  Record { valid, invalid } = @record(id)
+  5 * invalid > valid + invalid
 }
 
-pub fn Auditor.observe(edit self, event: Event) {
-  match event {
-    :saved(:assigned(job, id, _)) => {
-      expect not @assigned.has((job, id)) and not @answers.has(job)
-      @assigned.add((job, id))
+fn Auditor.owner(self, id: Int) -> Int { @scenario.machines[id].owner }
+
+// The hosts that have been given the job, earliest first.
+fn Auditor.asked(self, job: Int) -> List<Int> {
+  @assigned.filter_map((key, _) => if key.0 == job { key.1 } else { none })
+}
+
+// The hosts that have uploaded a result for the job, earliest first.
+fn Auditor.uploaders(self, job: Int) -> List<Int> {
+  @results.filter_map((key, _) => if key.0 == job { key.1 } else { none })
+}
+
+// The hosts that were given the job less than a minute ago.
+fn Auditor.asked_lately(self, job: Int, now: Duration) -> List<Int> {
+  @asked(job).filter(id => now < @assigned[(job, id)].deadline)
+}
+
+fn Auditor.awaited(self, job: Int, now: Duration) -> List<Int> {
+  @asked_lately(job, now).filter(id => not @results.has((job, id)))
+}
+
+// The job that the host has been given and hasn't uploaded.
+fn Auditor.unfinished(self, id: Int) -> Int? {
+  (try @assigned.keys().first_where(key => key.1 == id and not @results.has(key))).0
+}
+
+fn Auditor.agree(self, job: Int, hosts: [Int]) -> Bool {
+  for i, a in hosts {
+    scores = @results.get((job, a)) else return false
+    if scores.size != @scenario.rules.score_count { return false }
+    for b in hosts[..i] {
+      if @owner(a) == @owner(b) { return false }
+      if not within(scores, @results[(job, b)], @scenario.rules.tolerance) { return false }
     }
-    :saved(:uploaded(job, id, scores)) => {
+  }
+
+  true
+}
+
+fn Auditor.are_enough(self, hosts: [Int]) -> Bool {
+  hosts.sum(id => if @is_poor(id) { 1 } else { 2 }) >= 2 * Int(@scenario.rules.quorum)
+}
+
+// Whether some of the job's results would be a quorum if the `hoped_for` hosts agreed with them.
+fn Auditor.could_settle(self, job: Int, hoped_for: [Int]) -> Bool {
+  uploaders = @uploaders(job)
+  for subset in 0..1 << uploaders.size {
+    var group = List<Int>()
+    for at, id in uploaders {
+      if (subset >> at) & 1 == 1 { group.push(id) }
+    }
+
+    if @agree(job, group) and @are_enough(group + hoped_for) { return true }
+  }
+
+  false
+}
+
+// The first reason that's true of the job. One that needs more results always has one.
+fn Auditor.reason(self, job: Int, now: Duration) -> Reason? {
+  Rules { quorum, tolerance, score_count } = @scenario.rules
+  uploaders = @uploaders(job)
+  counted_on = uploaders + @awaited(job, now)
+  if @asked(job).size < quorum { return :too_few }
+  if counted_on.size < quorum { return :overdue }
+
+  results = uploaders.map(id => @results[(job, id)])
+  if results.any(a => a.size != score_count or results.any(b => not within(a, b, tolerance))) {
+    return :conflict
+  }
+
+  if uploaders.any(a => uploaders.any(b => a != b and @owner(a) == @owner(b))) {
+    return :shared_owner
+  }
+
+  if counted_on.any(id => @is_poor(id)) { :poor_record } else { none }
+}
+
+// Whether the job needs another result, and this host may be asked for it.
+fn Auditor.should_ask(self, job: Int, id: Int, now: Duration) -> Bool {
+  not @answers.has(job)
+    and not @assigned.has((job, id))
+    and @asked_lately(job, now).count(other => @owner(other) == @owner(id)) < 2
+    and not @could_settle(job, @awaited(job, now))
+}
+
+// The quorum's earliest result from a host with a good record, or else its earliest of all.
+fn Auditor.due_answer(self, job: Int, quorum: [Int]) -> List<Int> {
+  members = @uploaders(job).filter(id => quorum.has(id))
+  @results[(job, members.first_where(id => not @is_poor(id)) else members[0])]
+}
+
+fn Auditor.check_entry(edit self, entry: Entry) {
+  match entry {
+    :assigned(job, id, assignment) => {
+      asked_at = assignment.deadline - 1m
+      expect @unfinished(id) is none
+      expect @should_ask(job, id, asked_at)
+      expect assignment.reason == @reason(job, asked_at)
+      @assigned[(job, id)] = assignment
+    }
+    :uploaded(job, id, scores) => {
       expect @assigned.has((job, id)) and not @results.has((job, id))
       @results[(job, id)] = scores
     }
-    :saved(:accepted(job, hosts)) => {
-      expect not @answers.has(job) and @is_quorum(job, hosts)
-      @answers[job] = @results[(job, hosts[0])]
+    :accepted(job, hosts) => {
+      quorum = hosts.map(id => Int(id))
+      expect not @answers.has(job) and @agree(job, quorum) and @are_enough(quorum)
+      @answers[job] = @due_answer(job, quorum)
     }
+  }
+}
+
+pub fn Auditor.observe(edit self, now: Duration, event: Event) {
+  // The deadline is a minute after a decision, which is saved by the next sync or restart.
+  if event is :saved(:assigned(_, _, assignment)) {
+    longest_wait = if @restarted_at == now { 5.2s } else { 200ms }
+    expect 0s <= now - (assignment.deadline - 1m) <= longest_wait
+  }
+
+  match event {
+    :saved(entry) => @check_entry(entry)
+    :validator_restarted => @restarted_at = now
 
     // No host is told anything that isn't safely on disk.
     :replied(id, :work(job)) => { expect @assigned.has((job, id)) }
@@ -76,28 +174,29 @@ pub fn Auditor.observe(edit self, event: Event) {
   }
 }
 
-pub fn Auditor.check_end(self, ledger: Ledger) {
-  machines = @scenario.machines
-  for id in 0..machines.size { expect ledger.records[id] == @record(id) }
-  for (job, id), scores in @results { expect ledger.jobs[job].uploads[id].scores == scores }
-  for (job, id) in @assigned {
-    expect machines[id].behavior == :quitter or @results.has((job, id))
-  }
-
+// The ledger has just what was saved, and the answers and records that follow from it.
+fn Auditor.check_ledger(self, ledger: Ledger) {
+  for id in 0..@scenario.machines.size { expect ledger.records[id] == @record(id) }
   for job in 0..@scenario.job_count {
-    if @answers.get(job) is some(answer) {
-      expect ledger.jobs[job].accepted is some(accepted) and accepted.answer == answer
-      continue
-    }
+    kept = ledger.jobs[job]
+    expect kept.assignments.size == @asked(job).size and kept.uploads.size == @uploaders(job).size
+    for id, assignment in kept.assignments { expect assignment == @assigned[(job, id)] }
+    for id, upload in kept.uploads { expect upload.scores == @results[(job, id)] }
+    expect kept.accepted?.answer == @answers.get(job)
+  }
+}
+
+pub fn Auditor.check_end(self, ledger: Ledger) {
+  @check_ledger(ledger)
+  for id, machine in @scenario.machines {
+    if machine.behavior == :quitter { continue }
+    expect @unfinished(id) is none
 
     // A job is only left undecided when every host that stayed has tried, and no group will do.
-    expect ledger.jobs[job].accepted is none
-    ids = List.filled_by(machines.size, id => Size(id))
-    expect ids.all(id => machines[id].behavior == :quitter or @results.has((job, id)))
-    for subset in 0..1 << ids.size {
-      expect not @is_quorum(job, ids.filter(id => (subset >> id) & 1 == 1))
-    }
+    for job in 0..@scenario.job_count { expect @answers.has(job) or @results.has((job, id)) }
   }
+
+  for job in 0..@scenario.job_count { expect @answers.has(job) or not @could_settle(job, []) }
 }
 
 // Unless as many owners as a quorum have unsound machines, no answer strays from the truth.
@@ -119,10 +218,14 @@ pub fn random_scenario(seed: u64) -> Scenario {
 
   Scenario {
     seed,
-    rules: Rules { quorum: u32(rng.between(2, 3)), tolerance: 5, score_count: rng.between(1, 3) },
+    rules: Rules {
+      quorum: u32(rng.between(2, 3)),
+      tolerance: rng.below(11),
+      score_count: rng.between(1, 4),
+    },
     job_count: rng.between(1, 12),
     machines,
-    noise: u32(rng.below(6)),  // Above 2, honest results can fail to match each other.
+    noise: u32(rng.below(6)),  // Above half the tolerance, honest results can fail to match.
     faults: Faults {
       loss: rng.below(50),
       duplicates: rng.below(101),

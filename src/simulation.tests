@@ -67,7 +67,7 @@ test "the faults really happen, and a seed repeats its run" {
 test "every rule holds for any mix of hosts and faults" (seed: u64) {
   scenario = random_scenario(seed)
   var auditor = Auditor.new(scenario)
-  outcome = run(scenario, (_, event) => auditor.observe(event))
+  outcome = run(scenario, (now, event) => auditor.observe(now, event))
   auditor.check_end(outcome.ledger)
   auditor.check_truth()
 }
