@@ -3,6 +3,7 @@
 import random
 import ./host { Behavior }
 import ./ledger { Assignment, Ledger, Reason }
+import ./protocol { Reply, Request }
 import ./quorum { HostId, Rules }
 import ./record { Record }
 import ./simulation { Event, Faults, Machine, Scenario }
@@ -134,7 +135,21 @@ fn Auditor.due_answer(self, job: Int, quorum: [Int]) -> List<Int> {
   @results[(job, members.first_where(id => not @is_poor(id)) else members[0])]
 }
 
-fn Auditor.check_entry(edit self, entry: Entry) {
+// The validator has to give a host the first job that needs it, so it can't stop asking too soon.
+pub fn Auditor.due_reply(self, now: Duration, id: Int, request: Request) -> Reply {
+  if request is :upload(job, _) {
+    return if @assigned.has((job, id)) { :received(job) } else { :not_yours(job) }
+  }
+
+  if @unfinished(id) is some(job) { return :work(job) }
+  for job in 0..@scenario.job_count {
+    if @should_ask(job, id, now) { return :work(job) }
+  }
+
+  :no_work
+}
+
+pub fn Auditor.check_entry(edit self, entry: Entry) {
   match entry {
     :assigned(job, id, assignment) => {
       asked_at = assignment.deadline - 1m
@@ -174,8 +189,9 @@ pub fn Auditor.observe(edit self, now: Duration, event: Event) {
   }
 }
 
-// The ledger has just what was saved, and the answers and records that follow from it.
-fn Auditor.check_ledger(self, ledger: Ledger) {
+// The ledger has just what was saved, and the answers and records that follow from it. No quorum
+// is left waiting.
+pub fn Auditor.check_ledger(self, ledger: Ledger) {
   for id in 0..@scenario.machines.size { expect ledger.records[id] == @record(id) }
   for job in 0..@scenario.job_count {
     kept = ledger.jobs[job]
@@ -183,6 +199,7 @@ fn Auditor.check_ledger(self, ledger: Ledger) {
     for id, assignment in kept.assignments { expect assignment == @assigned[(job, id)] }
     for id, upload in kept.uploads { expect upload.scores == @results[(job, id)] }
     expect kept.accepted?.answer == @answers.get(job)
+    expect @answers.has(job) or not @could_settle(job, [])
   }
 }
 
@@ -195,8 +212,6 @@ pub fn Auditor.check_end(self, ledger: Ledger) {
     // A job is only left undecided when every host that stayed has tried, and no group will do.
     for job in 0..@scenario.job_count { expect @answers.has(job) or @results.has((job, id)) }
   }
-
-  for job in 0..@scenario.job_count { expect @answers.has(job) or not @could_settle(job, []) }
 }
 
 // Unless as many owners as a quorum have unsound machines, no answer strays from the truth.

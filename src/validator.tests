@@ -1,4 +1,5 @@
 import random
+import ./auditor { Auditor, random_scenario }
 import ./quorum { Rules }
 
 // Hosts 0 and 1 share an owner.
@@ -129,4 +130,37 @@ test "whatever hosts send, no quorum is left waiting, and a replay gives the sam
   }
 
   expect Validator.recover(project_of(12), entries).ledger == validator.ledger
+}
+
+// Scores near enough that some match and some don't. Now and then there are too few or too many.
+fn random_scores(rules: Rules, edit rng: random.Rng) -> Scores {
+  size = if rng.below(10) == 0 { rng.below(5) } else { rules.score_count }
+  List.filled_by(size, _ => rng.below(rules.tolerance + 2))
+}
+
+test "every reply is the one that the rules call for, across restarts" (seed: u64) {
+  scenario = random_scenario(seed)
+  var rng = random.new(seed), now = 0s, entries = List<Entry>(), auditor = Auditor.new(scenario)
+  var validator = Validator.recover(scenario.project(), [])
+  for _ in 0..150 {
+    now += 10s * rng.below(2)  // so that some requests come exactly at a deadline
+    host = rng.below(scenario.machines.size)
+    stray = rng.below(scenario.job_count + 1)
+    id = if rng.below(5) == 0 { stray } else { validator.hosts[host].unfinished else stray }
+    upload = Request.upload(id, random_scores(scenario.rules, edit rng))
+    request = if rng.below(2) == 0 { Request.want_work } else { upload }
+    expect validator.handle(now, host, request) == auditor.due_reply(now, host, request)
+    for entry in validator.take_entries() {
+      if entry is :assigned(_, _, assignment) { expect assignment.deadline == now + 1m }
+      auditor.check_entry(entry)
+      entries.push(entry)
+    }
+
+    if rng.below(20) == 0 {
+      auditor.check_ledger(validator.ledger)
+      validator = Validator.recover(scenario.project(), entries)
+    }
+  }
+
+  auditor.check_ledger(validator.ledger)
 }
