@@ -11,20 +11,22 @@ import ./validator { Entry }
 
 // A pair of numbers is a job and a host. The maps are in the order that things happened.
 pub type Auditor {
-  scenario: Scenario,
-  assigned: Map<(Int, Int), Assignment> = Map(),
-  results: Map<(Int, Int), List<Int>> = Map(),
-  answers: Map<Int, List<Int>> = Map(),
+  pub readonly scenario: Scenario,
+  pub readonly assigned: Map<(Int, Int), Assignment> = Map(),
+  pub readonly results: Map<(Int, Int), List<Int>> = Map(),
+  pub readonly answers: Map<Int, List<Int>> = Map(),
+  pub readonly in_quorum: Set<(Int, Int)> = Set(),
+  pub readonly late: Set<(Int, Int)> = Set(),
   restarted_at: Duration? = none,
 }
 
 pub fn Auditor.new(scenario: Scenario) -> Auditor { Auditor { scenario } }
 
-fn within(a: [Int], b: [Int], tolerance: Int) -> Bool {
+pub fn within(a: [Int], b: [Int], tolerance: Int) -> Bool {
   a.size == b.size and every i in 0..a.size { (a[i] - b[i]).abs() <= tolerance }
 }
 
-fn Auditor.record(self, id: Int) -> Record {
+pub fn Auditor.record(self, id: Int) -> Record {
   var counted = Record {}
   for job, answer in @answers {
     scores = @results.get((job, id)) else continue
@@ -38,7 +40,7 @@ fn Auditor.record(self, id: Int) -> Record {
   counted
 }
 
-fn Auditor.is_poor(self, id: Int) -> Bool {
+pub fn Auditor.is_poor(self, id: Int) -> Bool {
   Record { valid, invalid } = @record(id)
   5 * invalid > valid + invalid
 }
@@ -46,7 +48,7 @@ fn Auditor.is_poor(self, id: Int) -> Bool {
 fn Auditor.owner(self, id: Int) -> Int { @scenario.machines[id].owner }
 
 // The hosts that have been given the job, earliest first.
-fn Auditor.asked(self, job: Int) -> List<Int> {
+pub fn Auditor.asked(self, job: Int) -> List<Int> {
   @assigned.filter_map((key, _) => if key.0 == job { key.1 } else { none })
 }
 
@@ -102,7 +104,7 @@ fn Auditor.could_settle(self, job: Int, hoped_for: [Int]) -> Bool {
 }
 
 // The first reason that's true of the job. One that needs more results always has one.
-fn Auditor.reason(self, job: Int, now: Duration) -> Reason? {
+pub fn Auditor.reason(self, job: Int, now: Duration) -> Reason? {
   Rules { quorum, tolerance, score_count } = @scenario.rules
   uploaders = @uploaders(job)
   counted_on = uploaders + @awaited(job, now)
@@ -161,11 +163,13 @@ pub fn Auditor.check_entry(edit self, entry: Entry) {
     :uploaded(job, id, scores) => {
       expect @assigned.has((job, id)) and not @results.has((job, id))
       @results[(job, id)] = scores
+      if @answers.has(job) { @late.add((job, id)) }
     }
     :accepted(job, hosts) => {
       quorum = hosts.map(id => Int(id))
       expect not @answers.has(job) and @agree(job, quorum) and @are_enough(quorum)
       @answers[job] = @due_answer(job, quorum)
+      for id in quorum { @in_quorum.add((job, id)) }
     }
   }
 }

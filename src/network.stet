@@ -36,3 +36,11 @@ test "the rates decide how many copies arrive" (seed: u64) {
   expect network.send().size == copies
   expect network.traffic == Traffic { sent: 1, lost: loss / 100, duplicated: copies / 2 }
 }
+
+test "the traffic counts what became of every message" (seed: u64) {
+  var network = Network.new(30, 30, random.new(seed))
+  copies = List.filled_by(50, _ => network.send().size)
+  lost = copies.count(count => count == 0)
+  duplicated = copies.count(count => count == 2)
+  expect network.traffic == Traffic { sent: 50, lost, duplicated }
+}

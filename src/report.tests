@@ -1,0 +1,147 @@
+import ./auditor { Auditor, random_scenario, within }
+import ./ledger { Assignment }
+import ./network { Traffic }
+import ./quorum { Rules }
+import ./simulation { Faults, Machine, Tally }
+
+fn names_for(scenario: Scenario) -> List<Text> {
+  List.filled_by(scenario.machines.size, id => "host{id}")
+}
+
+// The report's lines, with one space between words. test/traced.out shows how they line up.
+fn printed(scenario: Scenario, outcome: Outcome) -> List<Text> {
+  var output = List<u8>()
+  write(scenario, names_for(scenario), outcome, piece => output.extend(piece))
+  text = output.utf8() else panic("a report is text")
+  text.lines().map(line => line.words().list().join(" "))
+}
+
+fn in_words(reason: Reason) -> Text {
+  match reason {
+    :too_few => "there are too few results"
+    :overdue => "a result is overdue"
+    :conflict => "results conflict"
+    :shared_owner => "agreeing machines share an owner"
+    :poor_record => "a host has a poor record"
+  }
+}
+
+fn is_untrue(scenario: Scenario, job: Int, answer: [Int]) -> Bool {
+  not within(answer, scenario.folding().true_scores(job), scenario.rules.tolerance + scenario.noise)
+}
+
+fn due_conclusion(audit: Auditor, job: Int) -> Text {
+  answer = audit.answers.get(job) else {
+    reason = audit.reason(job, 1000h) else panic("an undecided job has a reason")
+    return "undecided, because {in_words(reason)}"
+  }
+
+  if not is_untrue(audit.scenario, job, answer) { return "accepted {answer}" }
+  "accepted {answer}, but the truth is {audit.scenario.folding().true_scores(job)}"
+}
+
+fn due_verdict(audit: Auditor, job: Int, id: Int) -> Text {
+  scores = audit.results.get((job, id)) else return "no result -"
+  answer = audit.answers.get(job) else return "pending {scores}"
+  if audit.in_quorum.has((job, id)) { return "valid, in quorum {scores}" }
+  word = if within(scores, answer, audit.scenario.rules.tolerance) { "valid" } else { "invalid" }
+  if audit.late.has((job, id)) { "{word}, late {scores}" } else { "{word} {scores}" }
+}
+
+// What the report should say, going by the run's events. Only the network counts its messages.
+fn due_report(audit: Auditor, events: [Event], traffic: Traffic) -> List<Text> {
+  scenario = audit.scenario
+  var lines = List<Text>()
+  for job in 0..scenario.job_count {
+    lines.push("Job {job + 1}: {due_conclusion(audit, job)}")
+    for id in audit.asked(job) {
+      reason = audit.assigned[(job, id)].reason
+      why = if reason == :too_few { "" } else { " asked because {in_words(reason)}" }
+      lines.push("host{id} {due_verdict(audit, job, id)}{why}")
+    }
+
+    lines.push("")
+  }
+
+  lines.push("Host Kind Record Valid Invalid Credit")
+  for id, machine in scenario.machines {
+    standing = if audit.is_poor(id) { "poor" } else { "good" }
+    record = audit.record(id)
+    counts = "{record.valid} {record.invalid} {10 * record.valid}"
+    lines.push("host{id} {machine.behavior.name} {standing} {counts}")
+  }
+
+  accepted = audit.answers.size
+  wrong = audit.answers.count((job, answer) => is_untrue(scenario, job, answer))
+  repeats = events.count(event => event is :repeated_upload(_, _))
+  crashes = events.count(event => event is :validator_crashed)
+  host_crashes = events.count(event => event is :host_crashed(_))
+  lines.push("")
+  lines.push("Jobs: {accepted} accepted ({wrong} wrong), {scenario.job_count - accepted} undecided")
+  lines.push("Uploads: {audit.results.size} stored, {repeats} ignored as repeats")
+  lines.push("Messages: {traffic.sent} sent, {traffic.lost} lost, {traffic.duplicated} duplicated")
+  lines.push("Crashes: {crashes} of the validator, {host_crashes} of hosts")
+  lines
+}
+
+// Runs the scenario, checks every line of its report, and returns them.
+fn checked_report(scenario: Scenario) -> List<Text> {
+  var audit = Auditor.new(scenario), events = List<Event>()
+  outcome = simulation.run(scenario, (now, event) => {
+    audit.observe(now, event)
+    events.push(event)
+  })
+
+  lines = printed(scenario, outcome)
+  expect lines == due_report(audit, events, outcome.traffic)
+  lines
+}
+
+test "the report says what happened in any run" (seed: u64) {
+  _ = checked_report(random_scenario(seed))
+}
+
+// Random runs seldom have the rarer lines, so these fixed ones make sure that each is compared.
+test "the report says what happened in runs that have every kind of line" {
+  var lines = List<Text>()
+  for seed in 0..60 { lines.append(checked_report(random_scenario(u64(seed)))) }
+  verdicts = ["no result", "pending", "valid [", "invalid [", "valid, late", "invalid, late"]
+  for word in verdicts { expect lines.any(line => line.contains(" {word}")) }
+  for reason in Reason.all {
+    expect lines.any(line => line.ends_with("because {in_words(reason)}"))
+  }
+
+  expect lines.any(line => line.contains("but the truth is"))
+}
+
+test "an answer is wrong once it's further from the truth than the tolerance and the noise" {
+  scenario = Scenario {
+    seed: 1,
+    rules: Rules { quorum: 2, tolerance: 5, score_count: 1 },
+    job_count: 5,
+    machines: [Machine { owner: 0, behavior: :faulty }, Machine { owner: 1, behavior: :faulty }],
+    noise: 2,
+    faults: Faults {},
+  }
+
+  var ledger = Ledger.new(scenario.project())
+  for id, error in [7, 8, -7, -8] {
+    for host in 0..2 {
+      ledger.assign(id, host, Assignment { deadline: 1m, reason: :too_few })
+      ledger.upload(id, host, [scenario.folding().true_scores(id)[0] + error])
+    }
+
+    ledger.accept(id, [0, 1])
+  }
+
+  lines = printed(scenario, Outcome { ledger, traffic: Traffic {}, tally: Tally {} })
+  expect lines.filter(line => line.contains("the truth")).map(line => line[..5])
+    == ["Job 2", "Job 4"]
+  expect lines.has("Jobs: 4 accepted (2 wrong), 1 undecided")
+}
+
+test "a trace names the host that crashed, and leaves out routine replies" {
+  names: List<Text> = ["ann-1", "bob-1"]
+  expect trace_line(names, 61.5s, :host_crashed(1)) == "   61.5s  bob-1 crashes\n"
+  expect trace_line(names, 0s, :replied(0, each(:work(0), :no_work, :received(0)))) is none
+}
