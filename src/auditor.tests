@@ -230,8 +230,10 @@ pub fn Auditor.check_truth(self) {
 
 pub fn random_scenario(seed: u64) -> Scenario {
   var rng = random.new(seed)
-  machines = List.filled_by(rng.between(2, 8), _ => Machine {
-    owner: rng.below(6),
+  owners = List.filled_by(rng.between(2, 8), _ => rng.below(6))
+  in_order = Set.of(owners).keys()  // The command numbers owners as they first appear.
+  machines = owners.map(owner => Machine {
+    owner: in_order.find(owner) else panic("every owner is listed"),
     behavior: if rng.below(3) == 0 { :honest } else { Behavior.all[rng.below(Behavior.all.size)] },
   })
 

@@ -1,5 +1,6 @@
 // These tests run the real main on a simulated machine.
 import server/scenarios { run_command }
+import ./auditor { random_scenario }
 
 fn with_tool(scene: fn()) { scenarios.run(main, autostart: false, scene) }
 
@@ -43,6 +44,56 @@ test "owners who collude can win a quorum of their own size, but no larger one" 
     expect output_of("--jobs 9 {hosts}").contains(", but the truth is [")
     expect output_of("--jobs 9 --quorum 3 {hosts}").contains("9 accepted (0 wrong)")
   })
+}
+
+// Two honest hosts fold 8 jobs. With a noise of 3, their scores can be up to 6 apart.
+test "each option has the effect that --help gives it" with scenarios {
+  (options, effect) = each(
+    ("--noise 3 --scores 200 --tolerance 6", " 8 accepted (0 wrong), 0 undecided"),
+    ("--noise 3 --scores 200 --tolerance 5", " 0 accepted (0 wrong), 8 undecided"),
+    ("--noise 0 --scores 200 --tolerance 0", " 8 accepted (0 wrong), 0 undecided"),
+    ("--quorum 3", " 0 accepted (0 wrong), 8 undecided"),
+    ("--jobs 13", " 13 accepted (0 wrong), 0 undecided"),
+    ("--loss 0 --duplicates 0", " sent, 0 lost, 0 duplicated"),
+    ("--loss 100", "Uploads:  0 stored"),
+    ("--crashes 0 --host-crashes 0", " 0 of the validator, 0 of hosts"),
+    ("--crashes 5 --host-crashes 0", " 5 of the validator, 0 of hosts"),
+  )
+
+  with_tool(() => {
+    expect output_of("{options} ann:honest bob:honest").contains(effect)
+  })
+}
+
+test "an answer has as many scores as --scores says" with scenarios {
+  count = each(1, 7)
+  with_tool(() => {
+    heading = output_of("--scores {count} ann:honest bob:honest").lines()[0]
+    expect heading.starts_with("Job 1: accepted [") and heading.split(',').count() == count
+  })
+}
+
+fn command_line(scenario: Scenario) -> Text {
+  Scenario { seed, rules, job_count, machines, noise, faults } = scenario
+  hosts = machines.map(machine => "o{machine.owner}:{machine.behavior.name}").join(" ")
+  "--seed {seed} --jobs {job_count} --noise {noise} --quorum {rules.quorum} "
+    + "--tolerance {rules.tolerance} --scores {rules.score_count} "
+    + "--loss {faults.loss} --duplicates {faults.duplicates} "
+    + "--host-crashes {faults.host_crashes} --crashes {faults.validator_crashes} {hosts}"
+}
+
+// report.tests checks the reports of these same scenarios against what happened.
+test "the command runs the scenario that its options describe" (seed: u64) with scenarios {
+  scenario = random_scenario(seed)
+  var names = List<Text>(), expected = List<u8>()
+  for id, machine in scenario.machines {
+    number = scenario.machines[..id + 1].count(other => other.owner == machine.owner)
+    names.push("o{machine.owner}-{number}")
+  }
+
+  outcome = simulation.run(scenario, (_, _) => {})
+  report.write(scenario, names, outcome, piece => expected.extend(piece))
+  with_tool(() => { expect output_of(command_line(scenario)).bytes == expected })
 }
 
 test "a mistake in the command line exits with 2" with scenarios {

@@ -9,6 +9,14 @@ expect_text() {
 "$PROGRAM" > out
 expect_text out '8 accepted (0 wrong), 0 undecided'
 
+# With a noise of 3, two honest results of 200 scores are all but sure to be 6 apart somewhere.
+"$PROGRAM" --scores 200 --noise 3 --tolerance 6 ann:honest bob:honest > out
+expect_text out ' 8 accepted (0 wrong), 0 undecided'
+scores=$(head -1 out | awk -F, '{ print NF }')
+[ "$scores" = 200 ] || { echo "expected 200 scores, but got $scores"; exit 1; }
+"$PROGRAM" --scores 200 --noise 3 --tolerance 5 ann:honest bob:honest > out
+expect_text out ' 0 accepted (0 wrong), 8 undecided'
+
 code=0
 "$PROGRAM" ann:lazy 2> err || code=$?
 [ "$code" = 2 ] || { echo "expected exit code 2, but got $code"; exit 1; }
