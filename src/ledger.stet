@@ -57,7 +57,7 @@ pub type Ledger {
       and record.invalid == @jobs.count(job => is_invalid(job, host, @project.rules.tolerance))
   }
 
-  // No accepted answer and no upload is ever changed or dropped.
+  // No assignment, upload or accepted answer is ever changed or dropped.
   claim every method {
     @project == old @project and every id, job in old @jobs { is_kept(job, @jobs[id]) }
   }
@@ -93,7 +93,14 @@ spec fn is_invalid(job: Job, host: Int, tolerance: Int) -> Bool {
 
 spec fn is_kept(before: Job, after: Job) -> Bool {
   (before.accepted is none or after.accepted == before.accepted)
+    and (every host, assignment in before.assignments { after.assignments.get(host) == assignment })
     and every host, upload in before.uploads { after.uploads.get(host) == upload }
+}
+
+// Every job but this one is as it was.
+spec fn changes_only(before: [Job], after: [Job], id: Int) -> Bool {
+  after.size == before.size
+    and every other, job in before { other == id or identical(after[other], job) }
 }
 
 // Returns none until the host has uploaded a result and the job has an answer.
@@ -107,6 +114,9 @@ pub fn Job.verdict(self, host: HostId, tolerance: Tolerance) -> Verdict? {
 }
 
 pub fn Ledger.new(project: Project) -> Ledger {
+  claim result.project == project
+  claim every job in result.jobs { job.assignments.is_empty() and job.accepted is none }
+
   Ledger {
     project,
     jobs: List.filled(project.job_count, Job {}),
@@ -122,7 +132,17 @@ pub fn Ledger.ballot(self, id: JobId, host: HostId) -> Ballot? {
 }
 
 pub fn Ledger.assign(edit self, id: JobId, host: HostId, assignment: Assignment) {
+  claim succeeds
+    == (id < @jobs.size and host < @records.size and not (old @jobs)[id].assignments.has(host))
   claim if succeeds { @jobs[id].assignments.get(host) == assignment }
+
+  // Nothing else changes.
+  claim if succeeds {
+    changes_only(old @jobs, @jobs, id)
+      and @jobs[id].assignments.size == (old @jobs)[id].assignments.size + 1
+      and identical(@jobs[id], Job { ..(old @jobs)[id], assignments: @jobs[id].assignments })
+  }
+
   claim if fails { identical(self, old self) }
 
   if id >= @jobs.size { fail Refusal.unknown_job }
@@ -139,6 +159,19 @@ pub fn Ledger.upload(edit self, id: JobId, host: HostId, scores: Scores) {
       and (old @jobs)[id].assignments.has(host)
       and not (old @jobs)[id].uploads.has(host))
   claim if succeeds { @jobs[id].uploads[host].scores == scores }
+
+  // It's late exactly when the job already had its answer.
+  claim if succeeds {
+    @jobs[id].uploads[host].is_late == ((old @jobs)[id].accepted is not none)
+  }
+
+  // No other upload is added, and no answer.
+  claim if succeeds {
+    changes_only(old @jobs, @jobs, id)
+      and @jobs[id].uploads.size == (old @jobs)[id].uploads.size + 1
+      and identical(@jobs[id], Job { ..(old @jobs)[id], uploads: @jobs[id].uploads })
+  }
+
   claim if fails { identical(self, old self) }
 
   if id >= @jobs.size { fail Refusal.unknown_job }
@@ -152,6 +185,17 @@ pub fn Ledger.upload(edit self, id: JobId, host: HostId, scores: Scores) {
 // Fixes the first host's result as the job's answer, if these hosts are a quorum, and judges every
 // result that the job has so far.
 pub fn Ledger.accept(edit self, id: JobId, hosts: [HostId]) {
+  // A job that has no answer takes every real quorum, and nothing else.
+  claim succeeds
+    == (id < @jobs.size and (old @jobs)[id].accepted is none and are_quorum(old self, id, hosts))
+
+  // The quorum that's stored is these hosts, in this order, and the answer is the first one's.
+  claim if succeeds {
+    @jobs[id].accepted is some(accepted)
+      and accepted.quorum.map(ballot => ballot.host) == hosts
+      and accepted.answer == @jobs[id].uploads[hosts[0]].scores
+  }
+
   // The hosts are weighed by the records that they had just before.
   claim if succeeds {
     @jobs[id].accepted is some(accepted) and every ballot in accepted.quorum {
@@ -159,19 +203,49 @@ pub fn Ledger.accept(edit self, id: JobId, hosts: [HostId]) {
     }
   }
 
+  // No other job is settled, and no assignment or upload is added.
+  claim if succeeds {
+    changes_only(old @jobs, @jobs, id)
+      and identical(@jobs[id], Job { ..(old @jobs)[id], accepted: @jobs[id].accepted })
+  }
+
   claim if fails { identical(self, old self) }
 
   if id >= @jobs.size { fail Refusal.unknown_job }
   if @jobs[id].accepted is not none { fail Refusal.already_accepted }
   var quorum = List<Ballot>()
-  for host in hosts {
+  for at, host in hosts {
+    invariant quorum.size == at
+    invariant every i in 0..at {
+      @jobs[id].uploads.has(hosts[i]) and quorum[i] == ballot_of(self, id, hosts[i])
+    }
+
     quorum.push(@ballot(id, host) else fail Refusal.not_uploaded)
   }
 
+  prove identical(quorum, hosts.map(host => ballot_of(self, id, host)))
   if not @project.rules.is_quorum(quorum) { fail Refusal.no_quorum }
 
   @jobs[id].accepted = Acceptance { answer: quorum[0].scores, quorum }
   add_verdicts(edit @records, @jobs[id], @project.rules.tolerance)
+}
+
+// Whether the hosts have all uploaded results for the job, which are a quorum by their records now.
+spec fn are_quorum(ledger: Ledger, id: Int, hosts: [HostId]) -> Bool {
+  job = ledger.jobs.get(id) else return false
+  (every host in hosts { job.uploads.has(host) })
+    and form_quorum(hosts.map(host => ballot_of(ledger, id, host)), ledger.project.rules)
+}
+
+// The defaults are for a host that hasn't uploaded, which is in no quorum.
+spec fn ballot_of(ledger: Ledger, id: Int, host: HostId) -> Ballot {
+  record = ledger.records.get(host) else Record {}
+  Ballot {
+    host,
+    owner: ledger.project.owners.get(host) else 0,
+    standing: if 5 * record.invalid > record.valid + record.invalid { :poor } else { :good },
+    scores: (ledger.jobs.get(id) else Job {}).uploads.get(host)?.scores else [],
+  }
 }
 
 spec fn is_updated(before: Record, after: Record, job: Job, host: Int, tolerance: Int) -> Bool {
