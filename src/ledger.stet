@@ -58,9 +58,31 @@ pub type Ledger {
   }
 
   // No assignment, upload or accepted answer is ever changed or dropped.
-  claim every method {
-    @project == old @project and every id, job in old @jobs { is_kept(job, @jobs[id]) }
+  claim every method { @keeps(old self) }
+
+// Whether this ledger has every assignment, upload and accepted answer that the earlier one had.
+pub spec fn Ledger.keeps(self, earlier: Ledger) -> Bool {
+  @project == earlier.project
+    and @jobs.size == earlier.jobs.size
+    and every id, job in earlier.jobs { is_kept(job, @jobs[id]) }
+}
+
+// No verdict is ever reversed, and no credit is taken back.
+pub proof fn credit_is_kept(earlier: Ledger, later: Ledger, host: HostId) {
+  require later.keeps(earlier), host < earlier.records.size
+  claim every id, job in earlier.jobs {
+    if job.verdict(host, earlier.project.rules.tolerance) is some(verdict) {
+      later.jobs[id].verdict(host, later.project.rules.tolerance) == verdict
+    }
   }
+
+  claim later.records[host].credit() >= earlier.records[host].credit()
+}
+
+pub proof fn keeping_is_transitive(first: Ledger, second: Ledger, third: Ledger) {
+  about second.keeps(first), third.keeps(second)
+  claim if second.keeps(first) and third.keeps(second) { third.keeps(first) }
+}
 
 spec fn is_accounted_for(job: Job, host_count: Int) -> Bool {
   (every host, _ in job.assignments { host < host_count })

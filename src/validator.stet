@@ -27,15 +27,58 @@ pub type Validator {
   // request.
   agreed_votes: List<Int>,
   to_review: Deque<JobId> = Deque(),  // jobs whose strongest group may have changed
-  new_entries: List<Entry> = [],
+  pub readonly new_entries: List<Entry> = [],
+  pub readonly old_entries: ProofOnly<List<Entry>>,  // those that were replayed, or have been taken
+}
+  // Every change to the ledger has its entry, so a replay gives the very same ledger.
+  claim identical(replayed(@ledger.project, @old_entries + @new_entries), some(@ledger))
+
+// The ledger that the entries lead to, or none if it refuses one.
+pub spec fn replayed(project: Project, entries: [Entry]) -> Ledger? {
+  last = entries.last() else return first_ledger(project)
+  next_ledger(try replayed(project, entries[..entries.size - 1]), last)
+}
+
+fn first_ledger(project: Project) -> Ledger? { Ledger.new(project) }
+
+fn next_ledger(ledger: Ledger, entry: Entry) -> Ledger? {
+  var next = copy ledger
+  apply(edit next, entry) catch _ { return none }
+  next
+}
+
+// If some entries replay, so do the first few of them, and the rest undo none of what those did.
+pub proof fn replay_keeps(project: Project, entries: [Entry], count: Int) {
+  require 0 <= count <= entries.size
+  claim if replayed(project, entries) is some(later) {
+    replayed(project, entries[..count]) is some(earlier) and later.keeps(earlier)
+  }
+
+  if count < entries.size {
+    replay_keeps(project, entries[..entries.size - 1], count)
+    prove entries[..entries.size - 1][..count] == entries[..count]
+  }
 }
 
 // Starts from the entries of earlier runs. Fails if the ledger refuses one of them.
 pub fn Validator.recover(project: Project, entries: [Entry]) -> Validator {
-  hosts = List.filled(project.owners.size, HostState {})
+  claim succeeds == (replayed(project, entries) is not none)
+  claim if succeeds {
+    result.ledger.project == project and result.old_entries == entries
+  }
+
+  var ledger = Ledger.new(project), hosts = List.filled(project.owners.size, HostState {})
+  for at, entry in entries {
+    invariant ledger.project == project
+      and identical(replayed(project, entries[..at]), some(ledger))
+
+    proof replay_keeps(project, entries, at + 1)
+    apply(edit ledger, entry)
+    note_unfinished(edit hosts, entry)
+  }
+
   agreed_votes = List.filled(project.job_count, 0)
-  var validator = Validator { ledger: Ledger.new(project), hosts, agreed_votes }
-  for entry in entries { validator.apply(entry) }
+  var validator = Validator { ledger, hosts, agreed_votes, old_entries: proof_only(entries) }
 
   // A crash can come between an upload and the acceptance that it led to.
   for id in 0..project.job_count { validator.to_review.push_back(id) }
@@ -54,7 +97,13 @@ pub fn Validator.handle(edit self, now: Duration, host: HostId, request: Request
 }
 
 // Returns the entries that have been made since the last call, for the caller to save.
-pub fn Validator.take_entries(edit self) -> List<Entry> { replace(edit @new_entries, []) }
+pub fn Validator.take_entries(edit self) -> List<Entry> {
+  claim result == old @new_entries and @new_entries.is_empty()
+  claim @old_entries == old @old_entries + result and identical(@ledger, old @ledger)
+
+  @old_entries = proof_only(@old_entries + @new_entries)
+  replace(edit @new_entries, [])
+}
 
 fn Validator.find_work(edit self, now: Duration, host: HostId) -> Reply {
   // The host has crashed, or the last reply was lost.
@@ -100,7 +149,8 @@ fn Validator.review_jobs(edit self) {
 
 fn Validator.decide(edit self, take entry: Entry) {
   standings = @hosts_judged_by(entry).map(host => (host, @ledger.records[host].standing()))
-  @apply(entry) catch refusal { panic("the ledger refused a decision: {refusal}") }
+  apply(edit @ledger, entry) catch refusal { panic("the ledger refused a decision: {refusal}") }
+  note_unfinished(edit @hosts, entry)
   @new_entries.push(entry)
 
   // When a host's standing changes, so does the weight of its results for other jobs.
@@ -122,16 +172,22 @@ fn Validator.hosts_judged_by(self, entry: Entry) -> List<HostId> {
 }
 
 // New entries and replayed ones both take effect here.
-fn Validator.apply(edit self, entry: Entry) {
+fn apply(edit ledger: Ledger, entry: Entry) {
+  claim succeeds == (next_ledger(old ledger, entry) is not none)
+  claim if succeeds { identical(next_ledger(old ledger, entry), some(ledger)) }
+  claim ledger.keeps(old ledger)
+
   match entry {
-    :assigned(id, host, assignment) => {
-      @ledger.assign(id, host, assignment)
-      @hosts[host].unfinished = id
-    }
-    :uploaded(id, host, scores) => {
-      @ledger.upload(id, host, scores)
-      @hosts[host].unfinished = none
-    }
-    :accepted(id, hosts) => @ledger.accept(id, hosts)
+    :assigned(id, host, assignment) => ledger.assign(id, host, assignment)
+    :uploaded(id, host, scores) => ledger.upload(id, host, scores)
+    :accepted(id, hosts) => ledger.accept(id, hosts)
+  }
+}
+
+fn note_unfinished(edit hosts: List<HostState>, entry: Entry) {
+  match entry {
+    :assigned(id, host, _) => hosts[host].unfinished = id
+    :uploaded(_, host, _) => hosts[host].unfinished = none
+    :accepted(_, _) => {}
   }
 }
