@@ -33,6 +33,26 @@ pub type Validator {
   // Every change to the ledger has its entry, so a replay gives the very same ledger.
   claim identical(replayed(@ledger.project, @old_entries + @new_entries), some(@ledger))
 
+  // The job that a host is told to go back to is one that it was assigned.
+  claim were_assigned(@hosts, @ledger)
+
+  claim every method { @ledger.keeps(old @ledger) }
+
+spec fn were_assigned(hosts: [HostState], ledger: Ledger) -> Bool {
+  every host, state in hosts {
+    if state.unfinished is some(id) { is_recorded(ledger, host, :work(id)) }
+  }
+}
+
+// Whether the ledger has the assignment or the result that a reply tells the host of.
+pub spec fn is_recorded(ledger: Ledger, host: Int, reply: Reply) -> Bool {
+  match reply {
+    :work(id) => ledger.jobs.get(id) is some(job) and job.assignments.has(host)
+    :received(id) => ledger.jobs.get(id) is some(job) and job.uploads.has(host)
+    :no_work | :not_yours(_) => true
+  }
+}
+
 // The ledger that the entries lead to, or none if it refuses one.
 pub spec fn replayed(project: Project, entries: [Entry]) -> Ledger? {
   last = entries.last() else return first_ledger(project)
@@ -71,6 +91,7 @@ pub fn Validator.recover(project: Project, entries: [Entry]) -> Validator {
   for at, entry in entries {
     invariant ledger.project == project
       and identical(replayed(project, entries[..at]), some(ledger))
+    invariant were_assigned(hosts, ledger)
 
     proof replay_keeps(project, entries, at + 1)
     apply(edit ledger, entry)
@@ -89,6 +110,17 @@ pub fn Validator.recover(project: Project, entries: [Entry]) -> Validator {
 // The reply mustn't be sent until the entries so far are on disk.
 pub fn Validator.handle(edit self, now: Duration, host: HostId, request: Request) -> Reply {
   require host < @hosts.size
+  claim is_recorded(@ledger, host, result) and @old_entries == old @old_entries
+
+  // An upload is acknowledged exactly when it's for one of the host's assignments.
+  claim if request is :upload(id, _) {
+    result == if is_recorded(old @ledger, host, :work(id)) { :received(id) } else { :not_yours(id) }
+  }
+
+  // The scores that are stored are those of the first upload.
+  claim if request is :upload(id, scores) and result is :received(_) {
+    is_recorded(old @ledger, host, result) or @ledger.jobs[id].uploads[host].scores == scores
+  }
 
   match request {
     :want_work => @find_work(now, host)
@@ -106,6 +138,8 @@ pub fn Validator.take_entries(edit self) -> List<Entry> {
 }
 
 fn Validator.find_work(edit self, now: Duration, host: HostId) -> Reply {
+  claim is_recorded(@ledger, host, result) and @old_entries == old @old_entries
+
   // The host has crashed, or the last reply was lost.
   if @hosts[host].unfinished is some(id) { return :work(id) }
 
@@ -138,6 +172,8 @@ fn Validator.take_upload(edit self, id: JobId, host: HostId, scores: Scores) -> 
 }
 
 fn Validator.review_jobs(edit self) {
+  claim @old_entries == old @old_entries
+
   rules = @ledger.project.rules
   while @to_review.pop_front() is some(id) {
     if @ledger.jobs[id].accepted is not none { continue }
@@ -148,6 +184,8 @@ fn Validator.review_jobs(edit self) {
 }
 
 fn Validator.decide(edit self, take entry: Entry) {
+  claim is_applied(@ledger, entry) and @old_entries == old @old_entries
+
   standings = @hosts_judged_by(entry).map(host => (host, @ledger.records[host].standing()))
   apply(edit @ledger, entry) catch refusal { panic("the ledger refused a decision: {refusal}") }
   note_unfinished(edit @hosts, entry)
@@ -175,12 +213,30 @@ fn Validator.hosts_judged_by(self, entry: Entry) -> List<HostId> {
 fn apply(edit ledger: Ledger, entry: Entry) {
   claim succeeds == (next_ledger(old ledger, entry) is not none)
   claim if succeeds { identical(next_ledger(old ledger, entry), some(ledger)) }
+  claim if succeeds { is_applied(ledger, entry) }
   claim ledger.keeps(old ledger)
 
   match entry {
     :assigned(id, host, assignment) => ledger.assign(id, host, assignment)
     :uploaded(id, host, scores) => ledger.upload(id, host, scores)
     :accepted(id, hosts) => ledger.accept(id, hosts)
+  }
+}
+
+// Whether the ledger says what the entry does.
+spec fn is_applied(ledger: Ledger, entry: Entry) -> Bool {
+  match entry {
+    :assigned(id, host, assignment) => {
+      ledger.jobs.get(id) is some(job) and job.assignments.get(host) == assignment
+    }
+    :uploaded(id, host, scores) => {
+      ledger.jobs.get(id) is some(job) and job.uploads.get(host)?.scores == scores
+    }
+    :accepted(id, hosts) => {
+      ledger.jobs.get(id) is some(job)
+        and job.accepted is some(accepted)
+        and accepted.quorum.map(ballot => ballot.host) == hosts
+    }
   }
 }
 
