@@ -10,8 +10,8 @@ import ./ledger { JobId, Ledger, Project }
 import ./network { Network, Percent, Traffic }
 import ./protocol { Reply, Request }
 import ./quorum { HostId, OwnerId, Rules }
-import ./server { Server }
-import ./validator { Entry }
+import ./server { Server, Snapshot }
+import ./validator { Entry, is_recorded }
 
 const sync_time = 200ms
 const restart_time = 5s
@@ -74,8 +74,9 @@ type World {
   network: Network,
   hosts: List<Host>,
   agenda: Agenda<Action> = Agenda.new(),
-  disk: Disk = Disk.new(),
-  server: Server? = none,  // This is none while the validator is down.
+  disk: Disk,
+  server: Server?,            // This is none while the validator is down.
+  safe: ProofOnly<Snapshot>,  // what the validator knew at its last sync or restart
   is_crash_coming: Bool = false,
   held_repeats: List<(JobId, HostId)> = [],  // reported once the uploads that they repeat are saved
   bytes_saved: Size = 0,
@@ -86,6 +87,15 @@ type World {
   tally: Tally = Tally {},
   events: List<Event> = [],  // those of the current action
 }
+  claim @safe.is_safe_on(@disk) and @safe.ledger.project == @scenario.project()
+
+  // Whenever the validator is up, it knows all that it ever made safe.
+  claim if @server is some(running) {
+    running.has_written(@disk) and running.validator.ledger.keeps(@safe.ledger)
+  }
+
+  // No message, and no crash of a host or of the validator, undoes any of that.
+  claim every method { @safe.ledger.keeps(old @safe.ledger) }
 
 // Calls `observe` with each event and its time.
 pub fn run<E>(scenario: Scenario, observe: fn(Duration, Event) fails E) -> Outcome {
@@ -97,8 +107,7 @@ pub fn run<E>(scenario: Scenario, observe: fn(Duration, Event) fails E) -> Outco
     world.events.clear()
   }
 
-  restarted = Server.start(scenario.project(), edit world.disk)
-  Outcome { ledger: restarted.validator.ledger, traffic: world.network.traffic, tally: world.tally }
+  world.finish()
 }
 
 fn World.new(scenario: Scenario) -> World {
@@ -109,10 +118,21 @@ fn World.new(scenario: Scenario) -> World {
     Host.new(each_machine.owner, each_machine.behavior, random.new(rng.next()))
   })
 
-  var world = World { scenario, rng, network, hosts }
-  world.start_server()
+  var disk = Disk.new()
+  server = Server.start(scenario.project(), edit disk)
+  safe: ProofOnly<Snapshot> = proof_only(server.snapshot())
+  var world = World { scenario, rng, network, hosts, disk, server, safe }
   for id in 0..scenario.machines.size { world.agenda.add(0s, :wake(id)) }
   world
+}
+
+fn World.finish(take self) -> Outcome {
+  claim result.ledger.keeps((old self).safe.ledger)
+
+  World { scenario, disk, network, tally, .. } = take self
+  var saved = disk
+  restarted = Server.start(scenario.project(), edit saved)
+  Outcome { ledger: restarted.validator.ledger, traffic: network.traffic, tally }
 }
 
 fn World.is_over(self) -> Bool {
@@ -163,6 +183,9 @@ fn World.perform(edit self, action: Action) {
 }
 
 fn World.send(edit self, delivery: Action) {
+  // No host is told of an assignment or a result that a crash could undo.
+  proved require if delivery is :deliver_reply(id, reply) { is_recorded(@safe.ledger, id, reply) }
+
   for delay in @network.send() { @agenda.add(delay, delivery) }
 }
 
@@ -192,6 +215,7 @@ fn World.deliver_request(edit self, id: HostId, request: Request) {
 fn World.sync(edit self) {
   edit running = @server else return
   replies = running.sync(edit @disk)
+  @safe = proof_only(running.snapshot())
   @note_saved_entries()
   for (job_id, id) in replace(edit @held_repeats, []) {
     @tally.repeated_uploads += 1
@@ -205,7 +229,9 @@ fn World.sync(edit self) {
 }
 
 fn World.start_server(edit self) {
-  @server = Server.start(@scenario.project(), edit @disk)
+  started = Server.start(@scenario.project(), edit @disk)
+  @safe = proof_only(started.snapshot())
+  @server = started
   @note_saved_entries()
 }
 
