@@ -28,3 +28,18 @@ pub fn Disk.crash(edit self, edit rng: Rng) {
     @contents[at] = ~@contents[at]
   }
 }
+
+// If crashes did no harm, the tests of surviving them would show nothing.
+test "a crash can cut or garble any byte that wasn't synced" {
+  var rng = random.new(1), left = Set<List<u8>>()
+  for _ in 0..500 {
+    var disk = Disk.new()
+    disk.append([1])
+    disk.sync()
+    disk.append([2, 3])
+    disk.crash(edit rng)
+    left.add(disk.contents)
+  }
+
+  expect left.keys().sorted() == [[1], [1, 2], [1, 2, 3], [1, 2, 252], [1, 253], [1, 253, 3]]
+}

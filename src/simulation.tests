@@ -64,6 +64,14 @@ test "the faults really happen, and a seed repeats its run" {
   expect outcome_of(scenario) == outcome
 }
 
+test "messages are lost and repeated at the rates that the scenario gives" {
+  machines: List<(OwnerId, Behavior)> = [(0, :honest), (1, :honest)]
+  repeating = outcome_of(scenario_of(1, machines, Faults { duplicates: 100 })).traffic
+  expect repeating.lost == 0 and repeating.duplicated == repeating.sent
+  losing = outcome_of(scenario_of(1, machines, Faults { loss: 50 })).traffic
+  expect losing.duplicated == 0 and 40 <= 100 * losing.lost / losing.sent <= 60
+}
+
 test "every rule holds for any mix of hosts and faults" (seed: u64) {
   scenario = random_scenario(seed)
   var auditor = Auditor.new(scenario)
