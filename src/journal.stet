@@ -68,15 +68,13 @@ pub fn decode(saved: [u8]) -> Contents {
 
   var contents = Contents {}
   while first_body(saved[contents.size..]) is some(body) {
+    // The bytes that have been read are the entries so far.
     invariant contents.size <= saved.size and holds(saved[..contents.size], contents.entries)
     invariant is_readable(saved) == is_readable(saved[contents.size..])
 
     entry = read_entry(body) else panic("only encode writes to the journal")
     spec end = contents.size + header_size + body.size
-    proof frame_ignores_rest(saved[contents.size..], header_size + body.size)
-    prove holds(saved[contents.size..end], [entry])
     proof join(saved[..contents.size], contents.entries, saved[contents.size..end], [entry])
-    prove saved[..contents.size] + saved[contents.size..end] == saved[..end]
     contents.entries.push(entry)
     contents.size += header_size + body.size
   }

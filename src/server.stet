@@ -55,7 +55,6 @@ pub fn Server.start(project: Project, edit disk: Disk) -> Server {
   } by {
     journal.reads_back((old disk).contents, (old disk).synced, before.entries, saved)
     entries = recovered.old_entries + recovered.new_entries
-    prove identical(entries[..before.entries.size], before.entries)
     validator.replay_keeps(project, entries, before.entries.size)
   }
 
@@ -101,12 +100,11 @@ fn write_entries(edit writer: Validator, edit disk: Disk) {
   spec earlier = writer.old_entries
   entries = writer.take_entries()
   for at, entry in entries {
+    // The disk has the earlier entries, and those that this loop has written.
     invariant journal.holds(disk.contents, earlier + entries[..at])
-    invariant disk.contents[..disk.synced] == (old disk).contents[..(old disk).synced]
 
     frame = journal.encode(entry)
     proof journal.join(disk.contents, earlier + entries[..at], frame, [entry])
-    prove identical(earlier + entries[..at] + [entry], earlier + entries[..at + 1])
     disk.append(frame)
   }
 }

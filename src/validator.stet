@@ -74,10 +74,7 @@ pub proof fn replay_keeps(project: Project, entries: [Entry], count: Int) {
     replayed(project, entries[..count]) is some(earlier) and later.keeps(earlier)
   }
 
-  if count < entries.size {
-    replay_keeps(project, entries[..entries.size - 1], count)
-    prove entries[..entries.size - 1][..count] == entries[..count]
-  }
+  if count < entries.size { replay_keeps(project, entries[..entries.size - 1], count) }
 }
 
 // Starts from the entries of earlier runs. Fails if the ledger refuses one of them.

@@ -13,11 +13,6 @@ pub proof fn join(a: [u8], first: [Entry], b: [u8], second: [Entry]) {
 
   if first.size > 0 {
     end = frame_size(a)
-    frame_ignores_rest(a + b, a.size)
-    prove (a + b)[..a.size] == a
-    prove (a + b)[end..] == a[end..] + b
-    prove (a + b)[header_size..end] == a[header_size..end]
-    prove (first + second)[1..] == first[1..] + second
     join(a[end..], first[1..], b, second)
   }
 }
