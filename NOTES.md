@@ -27,6 +27,13 @@
   hosts, and not to owners.
 - A host has one assignment at a time, and gets each job at most once. After a minute the validator
   stops counting on it, and asks another.
+- A host is given the first job that needs it. A job needs another result while it would lack a
+  quorum even if every result that's still awaited agreed.
+- The reason for asking is the first of these that's true: too few hosts were asked, too many are
+  overdue, results conflict, two of them share an owner, a host has a poor record.
+- A result is late if it comes after the job's answer, whether or not it met its deadline.
+- The report calls an answer wrong if a score is further from the truth than the tolerance plus the
+  noise.
 - An owner gets at most two copies of a job in any minute.
 - The validator knows each host's real owner, and which host a message came from.
 - An owner's name has only the letters a to z and digits, so that it has one spelling.

@@ -38,30 +38,60 @@ that, but the simulation does, and the report says so. A run of 100,000 jobs tak
 and 370 MB.
 
 ## What's proved
-These hold for the validator's ledger, whatever hosts upload:
+The proofs are about calls that return. Apart from comparing two results, they don't rule out a
+panic, or running out of memory.
+
+**The ledger,** whatever hosts upload:
 - Every accepted answer is a result from its quorum. Every pair in that quorum matches directly, and
-  comes from different owners. So fewer owners than `--quorum` can't settle a job among themselves.
-- A quorum has at least `--quorum` hosts, and a host whose record was poor at the time counts for half.
-- Nothing that the ledger does changes an accepted answer or a stored result.
-- An assignment's first upload is taken, however late it is, and a later one changes nothing.
+  comes from different owners. So fewer owners than a quorum can't settle a job among themselves.
+- A quorum has at least the set number of hosts, and a host whose record was poor at the time counts
+  for half.
+- An open job takes every real quorum that's proposed to it. It stores just those hosts, and the
+  first one's result is the answer. Finding the quorum, and who comes first, are only tested.
+- Nothing that the ledger does changes or drops an assignment, a stored result or an accepted answer.
+- An assignment's first upload is taken, however late it is, and a later one changes nothing. It's
+  marked late exactly when the job already had its answer.
 - A result is valid exactly when it matches the accepted answer, and a host's credit is 10 for each
-  of its valid assignments, counted once.
+  of its valid assignments, counted once. No verdict is reversed, and no credit is taken back.
 
 The first two hold because the ledger checks each quorum that's proposed to it, on every call.
 
+**Replies and crashes:**
+- The validator acknowledges an upload exactly when it's for one of that host's assignments, and
+  stores the scores of the first one.
+- Replaying the validator's journal entries gives the very same ledger, credit included.
+- Entries that were synced read back as they were written, whatever bytes a crash left after them.
+- So a validator that restarts has every assignment, result and accepted answer that it had at its
+  last sync, unchanged, and with them the same verdicts and the credit that they earned. That holds
+  through any series of messages and crashes, up to the ledger that the report is made from.
+- The simulation never sends a host an assignment or an acknowledgment before it's synced.
+
+These stop at the simulated disk, where a crash never damages what was synced. They rely on the
+standard library's claims about its checksum and its encoding. A restart may also add to the ledger,
+from entries that weren't synced but survived, or by settling a job. What it adds obeys the ledger's
+rules, but the rest is only tested.
+
 ## What's only tested
-- That a quorum is found whenever there is one. The search is compared with trying every subset.
-- That answers, acknowledged results and credit survive crashes. The journal is torn at every byte,
-  and an auditor with its own copy of the rules follows random runs with lost, repeated and
-  reordered messages. Damage to what the disk had already synced isn't simulated.
-- That the validator keeps asking until a job is settled, or every host has tried it.
-- The hosts, the command line and the printed report.
+An auditor with its own copy of the rules follows random runs, with crashes and with lost, repeated
+and reordered messages. It also predicts the validator's reply to each of a series of random requests.
+- That a quorum is found whenever there is one, and accepted at once. The search is compared with
+  trying every subset.
+- That the answer is the quorum's earliest result from a host with a good record.
+- That the validator asks for a result exactly when a job needs one, and gives the right reason and
+  deadline. That a host has one assignment at a time, and an owner at most two copies in a minute.
+- That a restart succeeds, drops a torn or garbled entry, and adds nothing but an acceptance that
+  the crash cut off. The journal is torn at every byte.
+- That the options and the hosts' owners reach the rules as they were given.
+- That each line of the report says what happened. The trace is compared with one stored run.
+- The hosts, and the simulated network and clock.
 
 ## The code
 | In src/ | |
 |-|-|
-| scores, quorum, record, ledger | The rules, and their proofs |
+| scores, quorum, record, ledger | The rules |
 | search, scheduler, validator | What the validator decides |
 | server, journal, host, protocol | The nodes, and their messages |
 | agenda, network, disk, folding, simulation | The simulated world |
 | main, roster, report | The command |
+| proofs/journal | The journal's lemmas. Other proofs are beside their code |
+| auditor.tests | The tests' own copy of the rules |

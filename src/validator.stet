@@ -59,6 +59,7 @@ pub spec fn replayed(project: Project, entries: [Entry]) -> Ledger? {
   next_ledger(try replayed(project, entries[..entries.size - 1]), last)
 }
 
+// Only proofs call these two. They run the real code, in a form that a spec function can use.
 fn first_ledger(project: Project) -> Ledger? { Ledger.new(project) }
 
 fn next_ledger(ledger: Ledger, entry: Entry) -> Ledger? {
