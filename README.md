@@ -63,13 +63,14 @@ The first two hold because the ledger checks each quorum that's proposed to it, 
 - Entries that were synced read back as they were written, whatever bytes a crash left after them.
 - So a validator that restarts has every assignment, result and accepted answer that it had at its
   last sync, unchanged, and with them the same verdicts and the credit that they earned. That holds
-  through any series of messages and crashes, up to the ledger that the report is made from.
-- The simulation never sends a host an assignment or an acknowledgment before it's synced.
+  through any series of messages and crashes, up to the ledger that's read back when a run ends.
+- No assignment or acknowledgment is handed to the simulated network before it's synced.
 
 These stop at the simulated disk, where a crash never damages what was synced. They rely on the
-standard library's claims about its checksum and its encoding. A restart may also add to the ledger,
-from entries that weren't synced but survived, or by settling a job. What it adds obeys the ledger's
-rules, but the rest is only tested.
+standard library's claims about its checksum and its encoding, and suppose that a replay has the
+memory to finish. A restart may also add to the ledger, from entries that weren't synced but
+survived, or by settling a job. What it adds is proved to obey the ledger's rules. That it adds
+nothing after a crash that lost nothing is only tested.
 
 ## What's only tested
 An auditor with its own copy of the rules follows random runs, with crashes and with lost, repeated
@@ -79,8 +80,8 @@ and reordered messages. It also predicts the validator's reply to each of a seri
 - That the answer is the quorum's earliest result from a host with a good record.
 - That the validator asks for a result exactly when a job needs one, and gives the right reason and
   deadline. That a host has one assignment at a time, and an owner at most two copies in a minute.
-- That a restart succeeds, drops a torn or garbled entry, and adds nothing but an acceptance that
-  the crash cut off. The journal is torn at every byte.
+- That a restart succeeds, drops a torn or garbled entry, and makes again an acceptance that the
+  crash cut off. The journal is torn at every byte.
 - That the options and the hosts' owners reach the rules as they were given.
 - That each line of the report says what happened. The trace is compared with one stored run.
 - The hosts, and the simulated network and clock.
