@@ -29,6 +29,25 @@ test "a job is handed out until two owners agree" {
   expect validator.handle(0s, 4, :want_work) == :no_work
 }
 
+test "a second owner is asked while one owner has both copies of a job" {
+  var validator = Validator.recover(project_of(1), [])
+  for host in 0..2 { expect validator.handle(0s, host, :want_work) == :work(0) }
+  if each(false, true) {
+    expect validator.handle(1s, 0, :upload(0, [100])) == :received(0)
+  }
+
+  expect validator.handle(1s, 2, :want_work) == :work(0)
+}
+
+test "an owner can't hold a job by passing it from one silent machine to the next" {
+  var validator = Validator.recover(Project { ..project_of(1), owners: [0, 0, 1, 2] }, [])
+  validator.work(2, 0, 100)
+  expect validator.handle(0s, 0, :want_work) == :work(0)
+  expect validator.handle(1m, 1, :want_work) == :work(0)
+  validator.work(3, 0, 100, now: 61s)
+  expect validator.answer(0) == 100
+}
+
 test "a host that asks again gets the same assignment" {
   var validator = Validator.recover(project_of(2), [])
   for _ in 0..2 { expect validator.handle(0s, 0, :want_work) == :work(0) }
