@@ -88,19 +88,22 @@ fn Auditor.are_enough(self, hosts: [Int]) -> Bool {
   hosts.sum(id => if @is_poor(id) { 1 } else { 2 }) >= 2 * Int(@scenario.rules.quorum)
 }
 
-// Whether some of the job's results would be a quorum if the `hoped_for` hosts agreed with them.
-fn Auditor.could_settle(self, job: Int, hoped_for: [Int]) -> Bool {
-  uploaders = @uploaders(job)
-  for subset in 0..1 << uploaders.size {
+fn any_group(hosts: [Int], will_do: fn([Int]) -> Bool) -> Bool {
+  for subset in 0..1 << hosts.size {
     var group = List<Int>()
-    for at, id in uploaders {
+    for at, id in hosts {
       if (subset >> at) & 1 == 1 { group.push(id) }
     }
 
-    if @agree(job, group) and @are_enough(group + hoped_for) { return true }
+    if will_do(group) { return true }
   }
 
   false
+}
+
+// Whether some of the job's results would be a quorum if the `hoped_for` hosts agreed with them.
+fn Auditor.could_settle(self, job: Int, hoped_for: [Int]) -> Bool {
+  any_group(@uploaders(job), group => @agree(job, group) and @are_enough(group + hoped_for))
 }
 
 // The first reason that's true of the job. One that needs more results always has one.
@@ -123,12 +126,33 @@ pub fn Auditor.reason(self, job: Int, now: Duration) -> Reason? {
   if counted_on.any(id => @is_poor(id)) { :poor_record } else { none }
 }
 
-// Whether the job needs another result, and this host may be asked for it.
-fn Auditor.should_ask(self, job: Int, id: Int, now: Duration) -> Bool {
+fn Auditor.may_ask(self, job: Int, id: Int, now: Duration) -> Bool {
   not @answers.has(job)
     and not @assigned.has((job, id))
     and @asked_lately(job, now).count(other => @owner(other) == @owner(id)) < 2
-    and not @could_settle(job, @awaited(job, now))
+}
+
+// Whether the job needs another result, and this host may be asked for it.
+fn Auditor.should_ask(self, job: Int, id: Int, now: Duration) -> Bool {
+  @may_ask(job, id, now) and not @could_settle(job, @awaited(job, now))
+}
+
+// A host may only be left idle if each job that it could help has a real quorum on its way. However
+// many machines an owner has, a job waits for that owner for one minute in all.
+pub fn Auditor.check_not_needed(self, now: Duration, id: Int) {
+  for job in 0..@scenario.job_count {
+    if not @may_ask(job, id, now) { continue }
+    had_their_minute = @asked(job).filter(other => now >= @assigned[(job, other)].deadline)
+    on_the_way = @awaited(job, now).filter(other => {
+      had_their_minute.all(earlier => @owner(earlier) != @owner(other))
+    })
+
+    expect any_group(@uploaders(job) + on_the_way, group => {
+      Set.of(group.map(member => @owner(member))).size == group.size
+        and @agree(job, group.filter(member => not on_the_way.has(member)))
+        and @are_enough(group)
+    })
+  }
 }
 
 // The quorum's earliest result from a host with a good record, or else its earliest of all.

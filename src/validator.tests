@@ -168,7 +168,9 @@ test "every reply is the one that the rules call for, across restarts" (seed: u6
     id = if rng.below(5) == 0 { stray } else { validator.hosts[host].unfinished else stray }
     upload = Request.upload(id, random_scores(scenario.rules, edit rng))
     request = if rng.below(2) == 0 { Request.want_work } else { upload }
-    expect validator.handle(now, host, request) == auditor.due_reply(now, host, request)
+    reply = validator.handle(now, host, request)
+    expect reply == auditor.due_reply(now, host, request)
+    if reply == :no_work { auditor.check_not_needed(now, host) }
     for entry in validator.take_entries() {
       if entry is :assigned(_, _, assignment) { expect assignment.deadline == now + 1m }
       auditor.check_entry(entry)
