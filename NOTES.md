@@ -28,9 +28,12 @@
 - A host has one assignment at a time, and gets each job at most once. After a minute the validator
   stops counting on it, and asks another.
 - A host is given the first job that needs it. A job needs another result while it would lack a
-  quorum even if every result that's still awaited agreed.
-- The reason for asking is the first of these that's true: too few hosts were asked, too many are
-  overdue, results conflict, two of them share an owner, a host has a poor record.
+  quorum even if every result that it waits for agreed.
+- A job waits only for each owner's first copy, and only until it has a result from that owner. So
+  an owner holds it up for a minute at most, however many machines they have.
+- The reason for asking is the first of these that's true: there would be too few results even with
+  the overdue ones, too many are overdue, results conflict, two of them share an owner, a host has a
+  poor record.
 - A result is late if it comes after the job's answer, whether or not it met its deadline.
 - The report calls an answer wrong if a score is further from the truth than the tolerance plus the
   noise.

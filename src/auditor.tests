@@ -62,8 +62,16 @@ fn Auditor.asked_lately(self, job: Int, now: Duration) -> List<Int> {
   @asked(job).filter(id => now < @assigned[(job, id)].deadline)
 }
 
-fn Auditor.awaited(self, job: Int, now: Duration) -> List<Int> {
+fn Auditor.at_work(self, job: Int, now: Duration) -> List<Int> {
   @asked_lately(job, now).filter(id => not @results.has((job, id)))
+}
+
+// A job waits only for each owner's first copy, and only until it has a result from that owner.
+fn Auditor.awaited(self, job: Int, now: Duration) -> List<Int> {
+  @at_work(job, now).filter(id => {
+    copies = @asked(job).filter(other => @owner(other) == @owner(id))
+    copies[0] == id and not copies.any(other => @results.has((job, other)))
+  })
 }
 
 // The job that the host has been given and hasn't uploaded.
@@ -111,7 +119,8 @@ pub fn Auditor.reason(self, job: Int, now: Duration) -> Reason? {
   Rules { quorum, tolerance, score_count } = @scenario.rules
   uploaders = @uploaders(job)
   counted_on = uploaders + @awaited(job, now)
-  if @asked(job).size < quorum { return :too_few }
+  overdue = @asked(job).size - uploaders.size - @at_work(job, now).size
+  if counted_on.size + overdue < quorum { return :too_few }
   if counted_on.size < quorum { return :overdue }
 
   results = uploaders.map(id => @results[(job, id)])
@@ -143,7 +152,7 @@ pub fn Auditor.check_not_needed(self, now: Duration, id: Int) {
   for job in 0..@scenario.job_count {
     if not @may_ask(job, id, now) { continue }
     had_their_minute = @asked(job).filter(other => now >= @assigned[(job, other)].deadline)
-    on_the_way = @awaited(job, now).filter(other => {
+    on_the_way = @at_work(job, now).filter(other => {
       had_their_minute.all(earlier => @owner(earlier) != @owner(other))
     })
 

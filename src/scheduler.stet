@@ -6,24 +6,32 @@ import ./scores { matches }
 // How long a host has before the validator stops counting on it. A later result is still taken.
 pub const time_allowed = 1m
 
-// This stops an owner with many machines from crowding out the others, whom a quorum needs.
+// A quorum has room for one of an owner's results, so more copies are mostly wasted work.
 const copies_per_owner = 2
 
 pub fn ballots(ledger: Ledger, id: JobId) -> List<Ballot> {
   ledger.jobs[id].uploads.filter_map((host, _) => ledger.ballot(id, host))
 }
 
-// The hosts that haven't uploaded yet, and still have time to.
-fn awaited_hosts(job: Job, now: Duration) -> List<HostId> {
-  job.assignments.filter_map((host, assignment) => {
-    if now < assignment.deadline and not job.uploads.has(host) { host } else { none }
-  })
+// The hosts that a job waits for. Each is the first of its owner's to be asked, and still has time,
+// and the owner has uploaded nothing yet. Waiting for an owner's other machines would count that
+// owner twice, or let them hold the job for longer.
+fn awaited_hosts(ledger: Ledger, id: JobId, now: Duration) -> List<HostId> {
+  job = ledger.jobs[id]
+  owners = ledger.project.owners
+  var seen = Set.of(job.uploads.map((host, _) => owners[host])), awaited = List<HostId>()
+  for host, assignment in job.assignments {
+    if now < assignment.deadline and not seen.has(owners[host]) { awaited.push(host) }
+    seen.add(owners[host])
+  }
+
+  awaited
 }
 
-// Whether a job that has no answer would lack a quorum even if every result that's on its way
+// Whether a job that has no answer would lack a quorum even if every result that it waits for
 // agreed. `agreed_votes` are those of the strongest group among its results so far.
 pub fn needs_more(ledger: Ledger, id: JobId, agreed_votes: Int, now: Duration) -> Bool {
-  awaited = awaited_hosts(ledger.jobs[id], now)
+  awaited = awaited_hosts(ledger, id, now)
   hoped_for = awaited.sum(host => ledger.records[host].standing().votes)
   agreed_votes + hoped_for < ledger.project.rules.votes_needed()
 }
@@ -32,8 +40,13 @@ pub fn needs_more(ledger: Ledger, id: JobId, agreed_votes: Int, now: Duration) -
 pub fn reason_to_ask(ledger: Ledger, id: JobId, now: Duration) -> Reason {
   job = ledger.jobs[id]
   rules = ledger.project.rules
-  if job.assignments.size < rules.quorum { return :too_few }
-  if job.uploads.size + awaited_hosts(job, now).size < rules.quorum { return :overdue }
+  counted_on = job.uploads.size + awaited_hosts(ledger, id, now).size
+  overdue = job.assignments.count((host, assignment) => {
+    now >= assignment.deadline and not job.uploads.has(host)
+  })
+
+  if counted_on + overdue < rules.quorum { return :too_few }
+  if counted_on < rules.quorum { return :overdue }
 
   uploaded = ballots(ledger, id)
   has_conflict = uploaded.any(a => {

@@ -47,6 +47,12 @@ test "agreement between one owner's machines calls for another result" {
   expect wanted(ledger_with([(0, [7]), (1, [7])]), 0, 0s) == :shared_owner
 }
 
+test "an owner's second copy isn't waited for" {
+  expect wanted(ledger_with([(0, none), (1, none)]), 0, 0s) == :too_few
+  expect wanted(ledger_with([(0, none), (1, [7])]), 0, 0s) == :too_few
+  expect wanted(ledger_with([(0, none), (1, none), (2, none)]), 0, 0s) is none
+}
+
 test "a poor record calls for another result" {
   var ledger = ledger_with([(0, [7]), (2, [7]), (3, [99])])
   ledger.accept(0, [0, 2])
