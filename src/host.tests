@@ -30,6 +30,13 @@ test "a crash loses the work in hand" {
   expect host.wake(20s, exact).is_empty() and host.wake(21s, exact) == [:want_work]
 }
 
+test "a host that's rebooting doesn't take work" {
+  var host = host_at_work(:honest)
+  host.crash(1s)
+  host.receive(2s, :work(4))
+  expect host.wake(20s, exact).is_empty()
+}
+
 test "a quitter is never heard from again" {
   var host = host_at_work(:quitter)
   host.crash(1s)
