@@ -37,6 +37,18 @@ test "a host that's rebooting doesn't take work" {
   expect host.wake(20s, exact).is_empty()
 }
 
+test "nothing that's sent to a crashed host reaches it" (replies: List<Reply>) {
+  var host = host_at_work(:honest)
+  host.crash(1s)
+  for at, reply in replies {
+    now = 1s + 20s * at / replies.size
+    host.receive(now, reply)
+    expect host.wake(now, exact).is_empty() and host.alarm == 21s
+  }
+
+  expect host.wake(21s, exact) == [:want_work]
+}
+
 test "a quitter is never heard from again" {
   var host = host_at_work(:quitter)
   host.crash(1s)
