@@ -25,7 +25,7 @@ pub table Behavior | least_seconds: Int | most_seconds: Int {
   quitter          | 0                  | 0
 }
 
-type State = asking | working(JobId) | uploading(JobId, Scores) | gone
+type State = asking | working(JobId) | uploading(JobId, Scores) | rebooting | gone
 
 pub type Host {
   owner: OwnerId,
@@ -46,7 +46,10 @@ pub fn Host.wake(edit self, now: Duration, folding: Folding) -> List<Request> {
   if not (@alarm is some(due) and due <= now) { return [] }
   @alarm = now + retry_delay
   match @state {
-    :asking => [:want_work]
+    :asking | :rebooting => {
+      @state = :asking
+      [:want_work]
+    }
     :working(job) => {
       scores = @result_for(job, folding)
       @state = :uploading(job, scores)
@@ -57,13 +60,17 @@ pub fn Host.wake(edit self, now: Duration, folding: Folding) -> List<Request> {
   }
 }
 
-// A reply that doesn't answer what the host is waiting for is an old one, and is ignored.
+// A reply that doesn't answer what the host is waiting for is an old one, and is ignored. An old
+// assignment can pass for a new one, and the host then repeats that job for no credit.
 pub fn Host.receive(edit self, now: Duration, reply: Reply) {
   match reply {
     :work(job) => if @state is :asking { @start_work(now, job) }
     :no_work => if @state is :asking { @alarm = now + idle_delay }
     :received(job) | :not_yours(job) => {
-      if @state is :uploading(current, _) and current == job { @ask_at(now) }
+      if @state is :uploading(current, _) and current == job {
+        @state = :asking
+        @alarm = now
+      }
     }
   }
 }
@@ -71,12 +78,8 @@ pub fn Host.receive(edit self, now: Duration, reply: Reply) {
 // Forgets the work in hand, and any result that hasn't been acknowledged.
 pub fn Host.crash(edit self, now: Duration) {
   if @has_gone() { return }
-  @ask_at(now + reboot_time)
-}
-
-fn Host.ask_at(edit self, time: Duration) {
-  @state = :asking
-  @alarm = time
+  @state = :rebooting
+  @alarm = now + reboot_time
 }
 
 fn Host.start_work(edit self, now: Duration, job: JobId) {
