@@ -72,6 +72,18 @@ test "messages are lost and repeated at the rates that the scenario gives" {
   expect losing.duplicated == 0 and 40 <= 100 * losing.lost / losing.sent <= 60
 }
 
+// The percentage of the times that a host started work and crashed. Slow hosts work for longer than
+// a crash takes to strike, so each start ends in either a crash or a result.
+fn host_crash_rate(seed: u64, faults: Faults) -> Int {
+  outcome = outcome_of(Scenario { ..scenario_of(seed, [(0, :slow)], faults), job_count: 1000 })
+  crashes = outcome.tally.host_crashes
+  100 * crashes / (crashes + outcome.ledger.jobs.sum(job => job.uploads.size))
+}
+
+test "repeated messages don't make hosts crash more often" {
+  expect 7 <= host_crash_rate(1, Faults { duplicates: 100, host_crashes: 10 }) <= 13
+}
+
 test "every rule holds for any mix of hosts and faults" (seed: u64) {
   scenario = random_scenario(seed)
   var auditor = Auditor.new(scenario)
