@@ -84,6 +84,19 @@ test "repeated messages don't make hosts crash more often" {
   expect 7 <= host_crash_rate(1, Faults { duplicates: 100, host_crashes: 10 }) <= 13
 }
 
+// Chance moves the rate by about 1 point.
+test "hosts crash at the rate that the scenario gives, whatever the other faults are" (seed: u64) {
+  var rng = random.new(seed)
+  faults = Faults {
+    loss: rng.below(51),
+    duplicates: rng.below(101),
+    host_crashes: rng.below(51),
+    validator_crashes: rng.below(4),
+  }
+
+  expect (host_crash_rate(seed, faults) - faults.host_crashes).abs() <= 6
+}
+
 test "every rule holds for any mix of hosts and faults" (seed: u64) {
   scenario = random_scenario(seed)
   var auditor = Auditor.new(scenario)
