@@ -39,6 +39,8 @@ pub fn Host.new(owner: OwnerId, behavior: Behavior, take rng: Rng) -> Host {
   Host { owner, behavior, rng }
 }
 
+pub fn Host.is_working(self) -> Bool { @state is :working(_) }
+
 pub fn Host.has_gone(self) -> Bool { @state is :gone }
 
 // Returns the requests to send, if the alarm is due.

@@ -15,10 +15,17 @@ test "the default run gets every job right, and pays the cheats nothing" with sc
   with_tool(() => {
     output = output_of("")
     expect output.contains("8 accepted (0 wrong), 0 undecided")
-    expect output.contains("mal-1  cheat    poor        0        7       0\n")
+    expect output.contains("mal-1  cheat    poor        0        6       0\n")
     expect output.contains("cy-1   valid, late ")
-    expect output.contains("asked because agreeing machines share an owner")
     expect output == output_of("--seed 1") and output != output_of("--seed 2")
+  })
+}
+
+test "another owner is asked when the agreeing machines share one" with scenarios {
+  with_tool(() => {
+    output = output_of("ann:honest ann:honest bob:slow")
+    expect output.contains("asked because agreeing machines share an owner")
+    expect output.contains("8 accepted (0 wrong), 0 undecided")
   })
 }
 

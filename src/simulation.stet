@@ -157,8 +157,9 @@ fn World.perform(edit self, action: Action) {
     }
     :deliver_request(id, request) => @deliver_request(id, request)
     :deliver_reply(id, reply) => {
+      was_working = @hosts[id].is_working()
       @step_host(id, (edit receiver) => receiver.receive(now, reply))
-      if reply is :work(_) { @maybe_crash_host(id) }
+      if @hosts[id].is_working() and not was_working { @maybe_crash_host(id) }
     }
     :sync => @sync()
     :crash_validator => {
@@ -263,7 +264,7 @@ fn World.maybe_crash_validator(edit self) {
 }
 
 fn World.maybe_crash_host(edit self, id: HostId) {
-  if @hosts[id].has_gone() or @rng.below(100) >= @scenario.faults.host_crashes { return }
+  if @rng.below(100) >= @scenario.faults.host_crashes { return }
   @agenda.add(@random_delay(20s), :crash_host(id))
 }
 

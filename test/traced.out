@@ -3,12 +3,12 @@
     7.2s  mal-1 uploads [3660, 5213, 1435] for job 1
     7.2s  mal-1 uploads job 1 again, which is ignored
     7.2s  mal-1 uploads job 2 unasked, which is refused
-   15.5s  the validator crashes
-   20.5s  the validator restarts from its journal
-   21.6s  ann-1 uploads [1707, 6655, 9450] for job 1
-   31.5s  job 1 goes to bob-1, because results conflict
-   49.7s  bob-1 uploads [1707, 6655, 9450] for job 1
-   49.7s  job 1 is accepted from ann-1, bob-1
+    7.4s  the validator crashes
+   12.4s  the validator restarts from its journal
+   15.5s  ann-1 uploads [1707, 6655, 9450] for job 1
+   23.4s  job 1 goes to bob-1, because results conflict
+   39.4s  bob-1 uploads [1707, 6655, 9450] for job 1
+   39.4s  job 1 is accepted from ann-1, bob-1
 
 Job 1: accepted [1707, 6655, 9450]
   mal-1  invalid           [3660, 5213, 1435]
@@ -22,5 +22,5 @@ mal-1  cheat   poor        0        1       0
 
 Jobs:     1 accepted (0 wrong), 0 undecided
 Uploads:  3 stored, 1 ignored as repeats
-Messages: 45 sent, 3 lost, 2 duplicated
+Messages: 39 sent, 1 lost, 2 duplicated
 Crashes:  1 of the validator, 0 of hosts
