@@ -17,4 +17,13 @@ check_run() {
     { echo "too slow or wrong: $owners owners of $kind hosts, with $*"; exit 1; }
 }
 
+for count in 2 20 200 400; do
+  check_run "$count" honest 1 --jobs 1 --quorum "$count" mal:cheat
+  check_run "$count" slow 1 --jobs 1 --quorum "$count"
+  check_run "$count" cheat 0 --jobs 1
+  for each_kind in honest faulty colluder quitter; do
+    check_run "$count" "$each_kind" 0 --jobs 1 --quorum $((count + 1))
+  done
+done
+
 check_run 1 honest 400 --jobs 400 bob:honest
