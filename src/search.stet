@@ -8,9 +8,21 @@ import ./quorum { Ballot, Rules, total_votes }
 pub fn strongest_group(rules: Rules, ballots: [Ballot]) -> List<Ballot> {
   var candidates = ballots.filter(ballot => rules.is_well_formed(ballot.scores))
   candidates.sort_by(ballot => -ballot.standing.votes)
-  var group = List<Ballot>(), best = List<Ballot>()
+  var group = List<Ballot>(), best = first_fit(rules, candidates)
   extend(rules, edit group, candidates, edit best)
   best
+}
+
+// Takes each candidate that fits, up to a quorum. That's usually the strongest group, and starting
+// from it lets the search stop at its first look at the limits.
+fn first_fit(rules: Rules, candidates: [Ballot]) -> List<Ballot> {
+  var group = List<Ballot>()
+  for candidate in candidates {
+    if total_votes(group) >= rules.votes_needed() { break }
+    if group.all(member => rules.confirms(member, candidate)) { group.push(candidate) }
+  }
+
+  group
 }
 
 // Tries the ways to add candidates to the group. Each candidate confirms all of its members.

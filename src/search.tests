@@ -69,10 +69,11 @@ fn model_votes(group: [Ballot], tolerance: Int) -> Int {
 
 test "agrees with trying every subset" (seed: u64) {
   var rng = random.new(seed)
-  rules = Rules { quorum: u32(rng.between(2, 3)), tolerance: 2, score_count: 2 }
-  ballots = List.filled_by(rng.below(9), host => Ballot {
+  rules = Rules { quorum: u32(rng.between(2, 6)), tolerance: rng.between(2, 3), score_count: 2 }
+  owner_count = rng.between(4, 12)
+  ballots = List.filled_by(rng.below(12), host => Ballot {
     host,
-    owner: rng.below(6),
+    owner: rng.below(owner_count),
     standing: Standing.all[rng.below(2)],
     scores: [rng.below(5), rng.below(5)],
   })
@@ -80,10 +81,10 @@ test "agrees with trying every subset" (seed: u64) {
   var most = 0
   for subset in 0..1 << ballots.size {
     members = ballots.filter(ballot => (subset >> ballot.host) & 1 == 1)
-    most = max(most, model_votes(members, 2))
+    most = max(most, model_votes(members, rules.tolerance))
   }
 
   found = strongest_group(rules, ballots)
   expect found.all(ballot => ballots.has(ballot))
-  expect model_votes(found, 2) == min(most, 2 * Int(rules.quorum))
+  expect model_votes(found, rules.tolerance) == min(most, 2 * Int(rules.quorum))
 }
