@@ -1,7 +1,7 @@
 // When a job needs another result, and which hosts may be asked for it.
 import ./ledger { Job, JobId, Ledger, Reason }
-import ./quorum { Ballot, HostId, OwnerId }
-import ./scores { matches }
+import ./quorum { Ballot, HostId, OwnerId, Rules }
+import ./scores { are_close }
 
 // How long a host has before the validator stops counting on it. A later result is still taken.
 pub const time_allowed = 1m
@@ -13,16 +13,27 @@ pub fn ballots(ledger: Ledger, id: JobId) -> List<Ballot> {
   ledger.jobs[id].uploads.filter_map((host, _) => ledger.ballot(id, host))
 }
 
+// How many of the job's assignments are past their deadlines. Those all come first, since every
+// host has the same time. There may be many, so this starts from the other end.
+fn expired_count(job: Job, now: Duration) -> Int {
+  var count = job.assignments.size
+  while count > 0 and now < job.assignments.value_at(count - 1).deadline { count -= 1 }
+  count
+}
+
 // The hosts that a job waits for. Each is the first of its owner's to be asked, and still has time,
 // and the owner has uploaded nothing yet. Waiting for an owner's other machines would count that
 // owner twice, or let them hold the job for longer.
 fn awaited_hosts(ledger: Ledger, id: JobId, now: Duration) -> List<HostId> {
   job = ledger.jobs[id]
   owners = ledger.project.owners
-  var seen = Set.of(job.uploads.map((host, _) => owners[host])), awaited = List<HostId>()
-  for host, assignment in job.assignments {
-    if now < assignment.deadline and not seen.has(owners[host]) { awaited.push(host) }
-    seen.add(owners[host])
+  var awaited = List<HostId>()
+  for at in expired_count(job, now)..job.assignments.size {
+    host = job.assignments.key_at(at)
+    owner = owners[host]
+    if job.uploads.any((uploader, _) => owners[uploader] == owner) { continue }
+    if any earlier in 0..at { owners[job.assignments.key_at(earlier)] == owner } { continue }
+    awaited.push(host)
   }
 
   awaited
@@ -49,14 +60,27 @@ pub fn reason_to_ask(ledger: Ledger, id: JobId, now: Duration) -> Reason {
   if counted_on < rules.quorum { return :overdue }
 
   uploaded = ballots(ledger, id)
-  has_conflict = uploaded.any(a => {
-    not rules.is_well_formed(a.scores)
-      or uploaded.any(b => not matches(a.scores, b.scores, rules.tolerance))
-  })
-
-  if has_conflict { return :conflict }
+  if has_conflict(rules, uploaded) { return :conflict }
   owners = Set.of(uploaded.map(ballot => ballot.owner))
   if owners.size < uploaded.size { :shared_owner } else { :poor_record }
+}
+
+// Compares the extremes of each score, since a job can have too many results to try every pair.
+fn has_conflict(rules: Rules, results: [Ballot]) -> Bool {
+  claim result == any a in results {
+    a.scores.size != rules.score_count
+      or any b in results { not are_close(a.scores, b.scores, rules.tolerance) }
+  }
+
+  if results.any(ballot => not rules.is_well_formed(ballot.scores)) { return true }
+  for at in 0..rules.score_count {
+    lowest = results.min_by(ballot => ballot.scores[at]) else return false
+    if results.any(ballot => i128(ballot.scores[at]) - lowest.scores[at] > rules.tolerance) {
+      return true
+    }
+  }
+
+  false
 }
 
 // Once this is false, it stays false.
@@ -67,9 +91,11 @@ pub fn is_open_to(job: Job, host: HostId) -> Bool {
 // Whether the owner has had their share of the job for now. They may have more once those deadlines
 // pass, since another of their machines might be the only one that can complete a quorum.
 pub fn has_had_share(ledger: Ledger, id: JobId, owner: OwnerId, now: Duration) -> Bool {
-  recent = ledger.jobs[id].assignments.count((host, assignment) => {
-    ledger.project.owners[host] == owner and now < assignment.deadline
-  })
+  job = ledger.jobs[id]
+  var recent = 0
+  for at in expired_count(job, now)..job.assignments.size {
+    if ledger.project.owners[job.assignments.key_at(at)] == owner { recent += 1 }
+  }
 
   recent >= copies_per_owner
 }

@@ -148,8 +148,8 @@ fn Validator.find_work(edit self, now: Duration, host: HostId) -> Reply {
       continue
     }
 
-    if not scheduler.needs_more(@ledger, id, @agreed_votes[id], now) { continue }
     if scheduler.has_had_share(@ledger, id, owner, now) { continue }
+    if not scheduler.needs_more(@ledger, id, @agreed_votes[id], now) { continue }
     reason = scheduler.reason_to_ask(@ledger, id, now)
     @decide(:assigned(id, host, Assignment { deadline: now + scheduler.time_allowed, reason }))
     return :work(id)
