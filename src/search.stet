@@ -8,28 +8,19 @@ import ./quorum { Ballot, Rules, total_votes }
 pub fn strongest_group(rules: Rules, ballots: [Ballot]) -> List<Ballot> {
   var candidates = ballots.filter(ballot => rules.is_well_formed(ballot.scores))
   candidates.sort_by(ballot => -ballot.standing.votes)
-  var group = List<Ballot>(), best = first_fit(rules, candidates)
+  var group = List<Ballot>(), best = List<Ballot>()
   extend(rules, edit group, candidates, edit best)
   best
-}
-
-// Takes each candidate that fits, up to a quorum. That's usually the strongest group, and starting
-// from it lets the search stop at its first look at the limits.
-fn first_fit(rules: Rules, candidates: [Ballot]) -> List<Ballot> {
-  var group = List<Ballot>()
-  for candidate in candidates {
-    if total_votes(group) >= rules.votes_needed() { break }
-    if group.all(member => rules.confirms(member, candidate)) { group.push(candidate) }
-  }
-
-  group
 }
 
 // Tries the ways to add candidates to the group. Each candidate confirms all of its members.
 fn extend(rules: Rules, edit group: List<Ballot>, candidates: [Ballot], edit best: List<Ballot>) {
   votes = total_votes(group)
-  if votes > total_votes(best) { best = copy group }
   limits = vote_limits(rules, candidates)
+  if votes + (limits.first() else 0) <= total_votes(best) { return }
+
+  filled = first_fit(rules, group, candidates)
+  if total_votes(filled) > total_votes(best) { best = filled }
   for at, candidate in candidates {
     if total_votes(best) >= rules.votes_needed() { return }
     if votes + limits[at] <= total_votes(best) { return }
@@ -38,6 +29,19 @@ fn extend(rules: Rules, edit group: List<Ballot>, candidates: [Ballot], edit bes
     extend(rules, edit group, remaining, edit best)
     _ = group.pop()
   }
+}
+
+// Adds each candidate that fits, up to a quorum. That's usually the best that can be done, and
+// knowing it lets the search turn back at its first look at the limits.
+fn first_fit(rules: Rules, group: [Ballot], candidates: [Ballot]) -> List<Ballot> {
+  var filled = copy group
+  for candidate in candidates {
+    if total_votes(filled) >= rules.votes_needed() { break }
+    fits = filled[group.size..].all(added => rules.confirms(added, candidate))
+    if fits { filled.push(candidate) }
+  }
+
+  filled
 }
 
 // For each position, a limit on the votes that the candidates from there on could add to a group.
