@@ -5,7 +5,7 @@ import ./journal
 import ./ledger { Ledger, Project }
 import ./protocol { Reply, Request }
 import ./quorum { HostId }
-import ./validator { Entry, Validator, is_recorded, replayed }
+import ./validator { Entry, Validator, is_handled, is_recorded, replayed }
 
 pub type Server { pub readonly validator: Validator, held: List<(HostId, Reply)> = [] }
   // Every decision has been written, and the ledger has whatever the held replies say.
@@ -68,6 +68,12 @@ pub fn Server.receive(edit self, edit disk: Disk, now: Duration, host: HostId, r
   proved require @has_written(disk)
   claim @has_written(disk) and @validator.ledger.keeps(old @validator.ledger)
   claim disk.contents[..disk.synced] == (old disk).contents[..(old disk).synced]
+
+  // The request reaches the validator as it was sent, and its sender gets one reply.
+  claim @held.size == (old @held).size + 1 and (old @held).is_prefix_of(@held)
+  claim @held.last() is some((receiver, answer))
+    and receiver == host
+    and is_handled(old @validator.ledger, @validator.ledger, host, request, answer)
 
   reply = @validator.handle(now, host, request)
   write_entries(edit @validator, edit disk)

@@ -48,9 +48,40 @@ spec fn were_assigned(hosts: [HostState], ledger: Ledger) -> Bool {
 pub spec fn is_recorded(ledger: Ledger, host: Int, reply: Reply) -> Bool {
   match reply {
     :work(id) => ledger.jobs.get(id) is some(job) and job.assignments.has(host)
-    :received(id) => ledger.jobs.get(id) is some(job) and job.uploads.has(host)
+    :received(id) => has_result(ledger, id, host)
     :no_work | :not_yours(_) => true
   }
+}
+
+// What a request and its reply mean for the results in the ledger.
+pub spec fn is_handled(
+  before: Ledger,
+  after: Ledger,
+  host: Int,
+  request: Request,
+  reply: Reply,
+) -> Bool {
+  :upload(id, scores) = request else return adds_no_results(before, after)
+
+  // An upload is acknowledged exactly when it's for one of the host's assignments.
+  reply == (if is_recorded(before, host, :work(id)) { :received(id) } else { :not_yours(id) })
+    and every each_id, job in after.jobs {
+      // It's the only result that can be added, and its scores are stored as they were sent.
+      every uploader, upload in job.uploads {
+        has_result(before, each_id, uploader)
+          or (each_id == id and uploader == host and upload.scores == scores)
+      }
+    }
+}
+
+spec fn adds_no_results(before: Ledger, after: Ledger) -> Bool {
+  every id, job in after.jobs {
+    every host, _ in job.uploads { has_result(before, id, host) }
+  }
+}
+
+spec fn has_result(ledger: Ledger, id: Int, host: Int) -> Bool {
+  ledger.jobs.get(id) is some(job) and job.uploads.has(host)
 }
 
 // The ledger that the entries lead to, or none if it refuses one.
@@ -85,6 +116,10 @@ pub fn Validator.recover(project: Project, entries: [Entry]) -> Validator {
     result.ledger.project == project and result.old_entries == entries
   }
 
+  claim if succeeds and replayed(project, entries) is some(saved) {
+    adds_no_results(saved, result.ledger)
+  }
+
   var ledger = Ledger.new(project), hosts = List.filled(project.owners.size, HostState {})
   for at, entry in entries {
     invariant ledger.project == project
@@ -109,16 +144,7 @@ pub fn Validator.recover(project: Project, entries: [Entry]) -> Validator {
 pub fn Validator.handle(edit self, now: Duration, host: HostId, request: Request) -> Reply {
   require host < @hosts.size
   claim is_recorded(@ledger, host, result) and @old_entries == old @old_entries
-
-  // An upload is acknowledged exactly when it's for one of the host's assignments.
-  claim if request is :upload(id, _) {
-    result == if is_recorded(old @ledger, host, :work(id)) { :received(id) } else { :not_yours(id) }
-  }
-
-  // The scores that are stored are those of the first upload.
-  claim if request is :upload(id, scores) and result is :received(_) {
-    is_recorded(old @ledger, host, result) or @ledger.jobs[id].uploads[host].scores == scores
-  }
+  claim is_handled(old @ledger, @ledger, host, request, result)
 
   match request {
     :want_work => @find_work(now, host)
@@ -137,6 +163,7 @@ pub fn Validator.take_entries(edit self) -> List<Entry> {
 
 fn Validator.find_work(edit self, now: Duration, host: HostId) -> Reply {
   claim is_recorded(@ledger, host, result) and @old_entries == old @old_entries
+  claim adds_no_results(old @ledger, @ledger)
 
   // The host has crashed, or the last reply was lost.
   if @hosts[host].unfinished is some(id) { return :work(id) }
@@ -159,6 +186,9 @@ fn Validator.find_work(edit self, now: Duration, host: HostId) -> Reply {
 }
 
 fn Validator.take_upload(edit self, id: JobId, host: HostId, scores: Scores) -> Reply {
+  claim is_recorded(@ledger, host, result) and @old_entries == old @old_entries
+  claim is_handled(old @ledger, @ledger, host, :upload(id, scores), result)
+
   job = @ledger.jobs.get(id) else return :not_yours(id)
   if not job.assignments.has(host) { return :not_yours(id) }
   if job.uploads.has(host) { return :received(id) }
@@ -170,7 +200,7 @@ fn Validator.take_upload(edit self, id: JobId, host: HostId, scores: Scores) -> 
 }
 
 fn Validator.review_jobs(edit self) {
-  claim @old_entries == old @old_entries
+  claim @old_entries == old @old_entries and adds_no_results(old @ledger, @ledger)
 
   rules = @ledger.project.rules
   while @to_review.pop_front() is some(id) {
@@ -183,6 +213,7 @@ fn Validator.review_jobs(edit self) {
 
 fn Validator.decide(edit self, take entry: Entry) {
   claim is_applied(@ledger, entry) and @old_entries == old @old_entries
+  claim adds_only_its_result(old @ledger, @ledger, entry)
 
   standings = @hosts_judged_by(entry).map(host => (host, @ledger.records[host].standing()))
   apply(edit @ledger, entry) catch refusal { panic("the ledger refused a decision: {refusal}") }
@@ -212,7 +243,7 @@ fn apply(edit ledger: Ledger, entry: Entry) {
   claim succeeds == (next_ledger(old ledger, entry) is not none)
   claim if succeeds { identical(next_ledger(old ledger, entry), some(ledger)) }
   claim if succeeds { is_applied(ledger, entry) }
-  claim ledger.keeps(old ledger)
+  claim ledger.keeps(old ledger) and adds_only_its_result(old ledger, ledger, entry)
 
   match entry {
     :assigned(id, host, assignment) => ledger.assign(id, host, assignment)
@@ -234,6 +265,15 @@ spec fn is_applied(ledger: Ledger, entry: Entry) -> Bool {
       ledger.jobs.get(id) is some(job)
         and job.accepted is some(accepted)
         and accepted.quorum.map(ballot => ballot.host) == hosts
+    }
+  }
+}
+
+spec fn adds_only_its_result(before: Ledger, after: Ledger, entry: Entry) -> Bool {
+  every id, job in after.jobs {
+    every host, _ in job.uploads {
+      has_result(before, id, host)
+        or (entry is :uploaded(its_id, its_host, _) and its_id == id and its_host == host)
     }
   }
 }
