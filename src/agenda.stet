@@ -6,6 +6,9 @@ pub type Agenda<T> { pub readonly now: Duration, items: Heap<Item<T>>, added: In
 
 pub fn Agenda.new() -> Agenda<T> { Agenda { now: 0s, items: Heap(), added: 0 } }
 
+// The actions that are still to come, in no particular order.
+pub spec fn Agenda.pending(self) -> [T] { @items.items().map(item => item.action) }
+
 pub fn Agenda.add(edit self, delay: Duration, take action: T) {
   require delay >= 0s
 

@@ -94,8 +94,16 @@ type World {
     running.has_written(@disk) and running.validator.ledger.keeps(@safe.ledger)
   }
 
+  // However a reply came to be on its way, what it says is safe.
+  claim every action in @agenda.pending() { tells_only(action, @safe.ledger) }
+
   // No message, and no crash of a host or of the validator, undoes any of that.
   claim every method { @safe.ledger.keeps(old @safe.ledger) }
+
+// Whether the ledger has any assignment or result that the action tells a host of.
+spec fn tells_only(action: Action, ledger: Ledger) -> Bool {
+  if action is :deliver_reply(id, reply) { is_recorded(ledger, id, reply) }
+}
 
 // Calls `observe` with each event and its time.
 pub fn run<E>(scenario: Scenario, observe: fn(Duration, Event) fails E) -> Outcome {
@@ -147,6 +155,8 @@ fn World.is_all_done(self) -> Bool {
 }
 
 fn World.perform(edit self, action: Action) {
+  proved require tells_only(action, @safe.ledger)
+
   now = @agenda.now
   match action {
     :wake(id) => {
@@ -185,7 +195,7 @@ fn World.perform(edit self, action: Action) {
 
 fn World.send(edit self, delivery: Action) {
   // No host is told of an assignment or a result that a crash could undo.
-  proved require if delivery is :deliver_reply(id, reply) { is_recorded(@safe.ledger, id, reply) }
+  proved require tells_only(delivery, @safe.ledger)
 
   for delay in @network.send() { @agenda.add(delay, delivery) }
 }
