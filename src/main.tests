@@ -130,3 +130,11 @@ test "a trace tells the story, and leaves the report as it was" with scenarios {
     expect traced.ends_with("\n\n{output_of(arguments)}")
   })
 }
+
+test "a trace doesn't show a host being refused a job that it already has" with scenarios {
+  with_tool(() => {
+    traced = output_of("--trace --jobs 2 --seed 129 mal:cheat")
+    (earlier, some(later)) = traced.cut_text("job 2 goes to mal-1") else panic("it gets job 2")
+    expect not later.contains("job 2 unasked") and earlier.contains("job 2 unasked")
+  })
+}
