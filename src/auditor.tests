@@ -218,8 +218,10 @@ pub fn Auditor.observe(edit self, now: Duration, event: Event) {
     :saved(entry) => @check_entry(entry)
     :validator_restarted => @restarted_at = now
 
-    // No host is told anything that isn't safely on disk.
-    :replied(id, :work(job)) => { expect @assigned.has((job, id)) }
+    // Each reply is true of just the entries that have been reported as safely on disk.
+    :replied(id, :work(job)) => { expect @unfinished(id) == job }
+    :replied(id, :no_work) => { expect @unfinished(id) is none }
+    :replied(id, :not_yours(job)) => { expect not @assigned.has((job, id)) }
     :replied(id, :received(job)) => { expect @results.has((job, id)) }
     :repeated_upload(job, id) => { expect @results.has((job, id)) }
     else => {}
