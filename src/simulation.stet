@@ -68,6 +68,12 @@ type Action =
   | restart_validator
   | crash_host(HostId)
 
+// What's needed to report a request, once the sync has come that its reply waits for.
+data HeldRequest {
+  journal_size: Size,    // just after it was handled
+  repeated_job: JobId?,  // if it uploads a job that the host had uploaded before
+}
+
 type World {
   scenario: Scenario,
   rng: Rng,
@@ -78,7 +84,7 @@ type World {
   server: Server?,            // This is none while the validator is down.
   safe: ProofOnly<Snapshot>,  // what the validator knew at its last sync or restart
   is_crash_coming: Bool = false,
-  held_repeats: List<(JobId, HostId)> = [],  // reported once the uploads that they repeat are saved
+  held_requests: List<HeldRequest> = [],  // one for each reply that the server holds
   bytes_saved: Size = 0,
   assignments_saved: Int = 0,
   uploads_saved: Int = 0,
@@ -174,7 +180,7 @@ fn World.perform(edit self, action: Action) {
     :sync => @sync()
     :crash_validator => {
       @server = none
-      @held_repeats.clear()
+      @held_requests.clear()
       @disk.crash(edit @rng)
       @is_crash_coming = false
       @tally.validator_crashes += 1
@@ -209,10 +215,10 @@ fn World.step_host(edit self, id: HostId, step: fn(edit Host)) {
 
 fn World.deliver_request(edit self, id: HostId, request: Request) {
   edit running = @server else return
-  var is_new_upload = false
+  var is_new_upload = false, repeated_job: JobId? = none
   if request is :upload(job_id, _) and running.validator.ledger.jobs.get(job_id) is some(job) {
     if job.uploads.has(id) {
-      @held_repeats.push((job_id, id))
+      repeated_job = job_id
     } else {
       is_new_upload = job.assignments.has(id)
     }
@@ -220,6 +226,7 @@ fn World.deliver_request(edit self, id: HostId, request: Request) {
 
   if not running.needs_sync() { @agenda.add(sync_time, :sync) }
   running.receive(edit @disk, @agenda.now, id, request)
+  @held_requests.push(HeldRequest { journal_size: @disk.contents.size, repeated_job })
   if is_new_upload { @maybe_crash_validator() }
 }
 
@@ -227,13 +234,14 @@ fn World.sync(edit self) {
   edit running = @server else return
   replies = running.sync(edit @disk)
   @safe = proof_only(running.snapshot())
-  @note_saved_entries()
-  for (job_id, id) in replace(edit @held_repeats, []) {
-    @tally.repeated_uploads += 1
-    @events.push(:repeated_upload(job_id, id))
-  }
+  requests = replace(edit @held_requests, [])
+  for at, (id, reply) in replies {
+    @note_saved_entries(requests[at].journal_size)
+    if requests[at].repeated_job is some(job_id) {
+      @tally.repeated_uploads += 1
+      @events.push(:repeated_upload(job_id, id))
+    }
 
-  for (id, reply) in replies {
     @events.push(:replied(id, reply))
     @send(:deliver_reply(id, reply))
   }
@@ -243,12 +251,14 @@ fn World.start_server(edit self) {
   started = Server.start(@scenario.project(), edit @disk)
   @safe = proof_only(started.snapshot())
   @server = started
-  @note_saved_entries()
+  @note_saved_entries(@disk.synced)
 }
 
 // This reads the disk, so that it reports what's really safe and not what the validator believes.
-fn World.note_saved_entries(edit self) {
-  saved = journal.decode(@disk.contents[@bytes_saved..@disk.synced])
+fn World.note_saved_entries(edit self, end: Size) {
+  require end <= @disk.synced
+
+  saved = journal.decode(@disk.contents[@bytes_saved..end])
   @bytes_saved += saved.size
   for entry in saved.entries {
     match entry {

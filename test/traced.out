@@ -1,8 +1,8 @@
     0.2s  job 1 goes to mal-1, because there are too few results
     0.2s  job 1 goes to ann-1, because there are too few results
+    7.2s  mal-1 uploads job 2 unasked, which is refused
     7.2s  mal-1 uploads [3660, 5213, 1435] for job 1
     7.2s  mal-1 uploads job 1 again, which is ignored
-    7.2s  mal-1 uploads job 2 unasked, which is refused
     7.4s  the validator crashes
    12.4s  the validator restarts from its journal
    15.5s  ann-1 uploads [1707, 6655, 9450] for job 1
