@@ -6,6 +6,14 @@
 - **What is a poor record, and how much more does it demand?** Here a host's record is poor while
   more than one in five of its judged results are invalid, and its result then counts for half.
 - **Does a late result earn credit?** Here it does, if it matches the accepted answer.
+- **Should a run give up while hosts are still trying?** Here it ends once nothing has been saved for
+  a simulated hour, so `--loss 95 --jobs 1000 ann:honest bob:honest` leaves half its jobs undecided,
+  and the report doesn't say that it gave up. It could say so, or go on for longer.
+- **Should the options have upper limits?** Here they have none. A huge `--jobs` or `--scores` runs
+  out of memory, and a `--quorum` of 50 among 100 noisy hosts can take over a minute for one job. A
+  limit would also refuse runs that work.
+- **Should a new host be trusted?** Here it counts in full at once. So a quorum of quick colluders
+  wins nearly every job, and gives the honest hosts poor records. New hosts could count for half.
 
 ## Rules that must always hold
 1. An answer is accepted only when enough volunteers agree on it: every two of them match directly,
@@ -40,6 +48,8 @@
 - An owner gets at most two copies of a job in any minute.
 - The validator knows each host's real owner, and which host a message came from.
 - An owner's name has only the letters a to z and digits, so that it has one spelling.
+- A host has one chance to crash each time that it starts work. It then hears nothing for 20 seconds.
 - A run ends when all of its work is done, or when nothing has been saved for a simulated hour. Jobs
   that are still open are then reported as undecided.
-- The command exits with 0 whatever the verdicts are, and with 2 for a mistake in its command line.
+- The command exits with 0 whatever the verdicts are, with 2 for a mistake in its command line, with
+  3 if it can't write its output, and with 102 if it runs out of memory.

@@ -35,7 +35,8 @@ Give each host as OWNER:KIND.
 
 As many colluding owners as `--quorum` can get a wrong answer accepted. The validator can't know
 that, but the simulation does, and the report says so. A run of 100,000 jobs takes about 3 seconds
-and 370 MB.
+and 370 MB. Jobs that hundreds of hosts work on are much slower: twice the hosts can take eight times
+as long. Finding a quorum of dozens among results that nearly all match can take exponential time.
 
 ## What's proved
 The proofs are about calls that return. Apart from comparing two results, they don't rule out a
@@ -58,19 +59,20 @@ The first two hold because the ledger checks each quorum that's proposed to it, 
 
 **Replies and crashes:**
 - The validator acknowledges an upload exactly when it's for one of that host's assignments, and
-  stores the scores of the first one.
+  stores the scores of the first one. It stores no result that its host didn't send.
 - Replaying the validator's journal entries gives the very same ledger, credit included.
 - Entries that were synced read back as they were written, whatever bytes a crash left after them.
 - So a validator that restarts has every assignment, result and accepted answer that it had at its
   last sync, unchanged, and with them the same verdicts and the credit that they earned. That holds
   through any series of messages and crashes, up to the ledger that's read back when a run ends.
-- No assignment or acknowledgment is handed to the simulated network before it's synced.
+- Every assignment or acknowledgment that's on its way to a host has been synced.
 
 These stop at the simulated disk, where a crash never damages what was synced. They rely on the
 standard library's claims about its checksum and its encoding, and suppose that a replay has the
 memory to finish. A restart may also add to the ledger, from entries that weren't synced but
 survived, or by settling a job. What it adds is proved to obey the ledger's rules. That it adds
-nothing after a crash that lost nothing is only tested.
+nothing after a crash that lost nothing is only tested. So is the loop that takes the simulation
+from one message or crash to the next.
 
 ## What's only tested
 An auditor with its own copy of the rules follows random runs, with crashes and with lost, repeated
@@ -80,11 +82,13 @@ and reordered messages. It also predicts the validator's reply to each of a seri
 - That the answer is the quorum's earliest result from a host with a good record.
 - That the validator asks for a result exactly when a job needs one, and gives the right reason and
   deadline. That a host has one assignment at a time, and an owner at most two copies in a minute.
+- That no host is left idle while a job that it could help has no quorum on its way.
 - That a restart succeeds, drops a torn or garbled entry, and makes again an acceptance that the
   crash cut off. The journal is torn at every byte.
 - That the options and the hosts' owners reach the rules as they were given.
-- That each line of the report says what happened. The trace is compared with one stored run.
-- The hosts, and the simulated network and clock.
+- That each line of the report says what happened, and that each reply agrees with the events before
+  it. The trace's wording is compared with one stored run.
+- The hosts, how often they crash, and the simulated network and clock.
 
 ## The code
 | In src/ | |
