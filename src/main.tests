@@ -138,3 +138,125 @@ test "a trace doesn't show a host being refused a job that it already has" with 
     expect not later.contains("job 2 unasked") and earlier.contains("job 2 unasked")
   })
 }
+
+test "a run that gives up says so, on its jobs and in a last line" with scenarios {
+  with_tool(() => {
+    expect output_of("--loss 100 --jobs 2 ann:honest bob:honest") == """
+      Job 1: undecided when the run gave up
+
+      Job 2: undecided when the run gave up
+
+      Host   Kind    Record  Valid  Invalid  Credit
+      ann-1  honest  good        0        0       0
+      bob-1  honest  good        0        0       0
+
+      Jobs:     0 accepted (0 wrong), 2 undecided
+      Uploads:  0 stored, 0 ignored as repeats
+      Messages: 3602 sent, 3602 lost, 0 duplicated
+      Crashes:  0 of the validator, 0 of hosts
+      Gave up:  on 2 of the jobs, and on 0 of the assignments
+
+      """
+  })
+}
+
+test "a run gives up on a job that its hosts could never have settled" with scenarios {
+  with_tool(() => {
+    expect output_of("--loss 100 --jobs 3 eve:quitter cy:slow") == """
+      Job 1: undecided when the run gave up
+
+      Job 2: undecided when the run gave up
+
+      Job 3: undecided when the run gave up
+
+      Host   Kind     Record  Valid  Invalid  Credit
+      eve-1  quitter  good        0        0       0
+      cy-1   slow     good        0        0       0
+
+      Jobs:     0 accepted (0 wrong), 3 undecided
+      Uploads:  0 stored, 0 ignored as repeats
+      Messages: 3602 sent, 3602 lost, 0 duplicated
+      Crashes:  0 of the validator, 0 of hosts
+      Gave up:  on 3 of the jobs, and on 0 of the assignments
+
+      """
+
+    expect output_of("--trace --loss 100 --jobs 1 --quorum 4294967295 mal:cheat") == """
+
+      Job 1: undecided when the run gave up
+
+      Host   Kind   Record  Valid  Invalid  Credit
+      mal-1  cheat  good        0        0       0
+
+      Jobs:     0 accepted (0 wrong), 1 undecided
+      Uploads:  0 stored, 0 ignored as repeats
+      Messages: 1801 sent, 1801 lost, 0 duplicated
+      Crashes:  0 of the validator, 0 of hosts
+      Gave up:  on 1 of the jobs, and on 0 of the assignments
+
+      """
+  })
+}
+
+test "a job that every host has tried keeps its reason when the run gives up" with scenarios {
+  with_tool(() => {
+    output = output_of("--seed 6 --loss 97 --jobs 3 ann:honest mal:cheat")
+    expect output.starts_with("""
+      Job 1: undecided, because results conflict
+        ann-1  pending  [8574, 1633, 9802]
+        mal-1  pending  [792, 6253, 1737]
+
+      Job 2: undecided when the run gave up
+        mal-1  no result  -
+        ann-1  no result  -
+
+      Job 3: undecided when the run gave up
+
+      """)
+    expect output.ends_with("\nGave up:  on 2 of the jobs, and on 2 of the assignments\n")
+  })
+}
+
+test "a run can give up on an assignment whose job has an answer" with scenarios {
+  with_tool(() => {
+    output = output_of("--host-crashes 100 --jobs 1 ann:honest bob:honest cy:slow")
+    expect output.starts_with("Job 1: accepted [1736, 3066, 3180]\n")
+    expect output.ends_with("\nGave up:  on 0 of the jobs, and on 1 of the assignments\n")
+  })
+}
+
+test "a run doesn't give up on what only a quitter has left undone" with scenarios {
+  with_tool(() => {
+    expect output_of("--loss 100 --jobs 1 eve:quitter") == """
+      Job 1: undecided, because there are too few results
+
+      Host   Kind     Record  Valid  Invalid  Credit
+      eve-1  quitter  good        0        0       0
+
+      Jobs:     0 accepted (0 wrong), 1 undecided
+      Uploads:  0 stored, 0 ignored as repeats
+      Messages: 1801 sent, 1801 lost, 0 duplicated
+      Crashes:  0 of the validator, 0 of hosts
+
+      """
+
+    expect output_of("--jobs 2 ann:honest eve:quitter") == """
+      Job 1: undecided, because a result is overdue
+        ann-1  pending    [1740, 3065, 3179]
+        eve-1  no result  -
+
+      Job 2: undecided, because there are too few results
+        ann-1  pending  [7611, 9488, 3459]
+
+      Host   Kind     Record  Valid  Invalid  Credit
+      ann-1  honest   good        0        0       0
+      eve-1  quitter  good        0        0       0
+
+      Jobs:     0 accepted (0 wrong), 2 undecided
+      Uploads:  2 stored, 0 ignored as repeats
+      Messages: 840 sent, 84 lost, 73 duplicated
+      Crashes:  1 of the validator, 0 of hosts
+
+      """
+  })
+}

@@ -17,6 +17,12 @@ scores=$(head -1 out | awk -F, '{ print NF }')
 "$PROGRAM" --scores 200 --noise 3 --tolerance 5 ann:honest bob:honest > out
 expect_text out ' 0 accepted (0 wrong), 8 undecided'
 
+# These two hosts would settle every job in the end, but an hour goes by with nothing saved.
+"$PROGRAM" --loss 95 --jobs 1000 ann:honest bob:honest > out
+expect_text out 'Job 491: undecided when the run gave up'
+expect_text out ' 474 accepted (0 wrong), 526 undecided'
+expect_text out 'Gave up:  on 526 of the jobs, and on 1 of the assignments'
+
 code=0
 "$PROGRAM" ann:lazy 2> err || code=$?
 [ "$code" = 2 ] || { echo "expected exit code 2, but got $code"; exit 1; }
