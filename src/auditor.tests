@@ -242,15 +242,24 @@ pub fn Auditor.check_ledger(self, ledger: Ledger) {
   }
 }
 
+// The jobs and hosts that a result is still due for. A host that isn't a quitter owes one for each
+// of its assignments, and for each job that has no answer.
+pub fn Auditor.owed(self) -> List<(Int, Int)> {
+  var pairs = List<(Int, Int)>()
+  for id, machine in @scenario.machines {
+    for job in 0..@scenario.job_count {
+      if machine.behavior == :quitter or @results.has((job, id)) { continue }
+      if @assigned.has((job, id)) or not @answers.has(job) { pairs.push((job, id)) }
+    }
+  }
+
+  pairs
+}
+
+// A job is only left undecided when every host that stayed has tried, and no group will do.
 pub fn Auditor.check_end(self, ledger: Ledger) {
   @check_ledger(ledger)
-  for id, machine in @scenario.machines {
-    if machine.behavior == :quitter { continue }
-    expect @unfinished(id) is none
-
-    // A job is only left undecided when every host that stayed has tried, and no group will do.
-    for job in 0..@scenario.job_count { expect @answers.has(job) or @results.has((job, id)) }
-  }
+  expect @owed() == []
 }
 
 // Unless as many owners as a quorum have unsound machines, no answer strays from the truth.
@@ -289,4 +298,16 @@ pub fn random_scenario(seed: u64) -> Scenario {
       validator_crashes: rng.below(40),
     },
   }
+}
+
+// Like random_scenario, but with faults that often stop the run from finishing.
+pub fn harsh_scenario(seed: u64) -> Scenario {
+  var rng = random.new(~seed), scenario = random_scenario(seed)
+  if rng.below(3) == 0 {
+    scenario.faults.host_crashes = 100
+  } else {
+    scenario.faults.loss = rng.between(92, 100)
+  }
+
+  scenario
 }

@@ -1,4 +1,4 @@
-import ./auditor { Auditor, random_scenario, within }
+import ./auditor { Auditor, harsh_scenario, random_scenario, within }
 import ./ledger { Assignment }
 import ./network { Traffic }
 import ./quorum { Rules }
@@ -30,7 +30,12 @@ fn is_untrue(scenario: Scenario, job: Int, answer: [Int]) -> Bool {
   not within(answer, scenario.folding().true_scores(job), scenario.rules.tolerance + scenario.noise)
 }
 
+fn jobs_given_up(audit: Auditor) -> Set<Int> {
+  Set.of(audit.owed().map(((job, _)) => job).filter(job => not audit.answers.has(job)))
+}
+
 fn due_conclusion(audit: Auditor, job: Int) -> Text {
+  if jobs_given_up(audit).has(job) { return "undecided when the run gave up" }
   answer = audit.answers.get(job) else {
     reason = audit.reason(job, 1000h) else panic("an undecided job has a reason")
     return "undecided, because {in_words(reason)}"
@@ -81,6 +86,12 @@ fn due_report(audit: Auditor, events: [Event], traffic: Traffic) -> List<Text> {
   lines.push("Uploads: {audit.results.size} stored, {repeats} ignored as repeats")
   lines.push("Messages: {traffic.sent} sent, {traffic.lost} lost, {traffic.duplicated} duplicated")
   lines.push("Crashes: {crashes} of the validator, {host_crashes} of hosts")
+  if not audit.owed().is_empty() {
+    jobs = jobs_given_up(audit).size
+    assignments = audit.owed().count(pair => audit.assigned.has(pair))
+    lines.push("Gave up: on {jobs} of the jobs, and on {assignments} of the assignments")
+  }
+
   lines
 }
 
@@ -99,6 +110,35 @@ fn checked_report(scenario: Scenario) -> List<Text> {
 
 test "the report says what happened in any run" (seed: u64) {
   _ = checked_report(random_scenario(seed))
+}
+
+test "the report says what happened in a run that may not finish" (seed: u64) {
+  _ = checked_report(harsh_scenario(seed))
+}
+
+test "the report says what happened in runs that give up in every way" {
+  reports = List.filled_by(30, seed => checked_report(harsh_scenario(u64(seed))))
+  given_up = reports.filter(lines => lines[lines.size - 1].starts_with("Gave up:"))
+  expect 0 < given_up.size < reports.size
+  for words in ["on 0 of the jobs", "on 0 of the assignments", "undecided, because", "accepted ["] {
+    expect given_up.any(lines => lines.any(line => line.contains(words)))
+  }
+}
+
+// Two sound owners can settle every job, so only the run can be to blame if they don't.
+test "a report never blames volunteers who could have done all the work" (seed: u64) {
+  scenario = Scenario {
+    ..harsh_scenario(seed),
+    rules: Rules { quorum: 2, tolerance: 5, score_count: 3 },
+    machines: [Machine { owner: 0, behavior: :honest }, Machine { owner: 1, behavior: :slow }],
+    noise: 2,
+  }
+
+  outcome = simulation.run(scenario, (_, _) => {})
+  lines = printed(scenario, outcome)
+  expect not lines.any(line => line.contains("undecided, because"))
+  is_all_paid = outcome.ledger.records.all(record => record.valid == scenario.job_count)
+  expect lines.any(line => line.starts_with("Gave up:")) == not is_all_paid
 }
 
 // Random runs seldom have the rarer lines, so these fixed ones make sure that each is compared.
