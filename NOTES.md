@@ -6,9 +6,6 @@
 - **What is a poor record, and how much more does it demand?** Here a host's record is poor while
   more than one in five of its judged results are invalid, and its result then counts for half.
 - **Does a late result earn credit?** Here it does, if it matches the accepted answer.
-- **Should a run give up while hosts are still trying?** Here it ends once nothing has been saved for
-  a simulated hour, so `--loss 95 --jobs 1000 ann:honest bob:honest` leaves half its jobs undecided,
-  and the report doesn't say that it gave up. It could say so, or go on for longer.
 - **Should the options have upper limits?** Here they have none. A huge `--jobs` or `--scores` runs
   out of memory, and a `--quorum` of 50 among 100 noisy hosts can take over a minute for one job. A
   limit would also refuse runs that work.
@@ -24,6 +21,8 @@
 5. An assignment earns credit at most once, however often it is uploaded, and only if it is valid.
 6. A result that the validator has acknowledged is never lost.
 7. While a job lacks a quorum, the validator keeps asking for more results.
+8. A report says that the run gave up exactly when it left work that a host other than a quitter had
+   still to do, and counts that work rightly.
 
 ## Other rules
 - The accepted answer is the quorum's earliest result from a host with a good record, or its earliest
@@ -50,6 +49,6 @@
 - An owner's name has only the letters a to z and digits, so that it has one spelling.
 - A host has one chance to crash each time that it starts work. It then hears nothing for 20 seconds.
 - A run ends when all of its work is done, or when nothing has been saved for a simulated hour. Jobs
-  that are still open are then reported as undecided.
+  that are still open then count as undecided, whether or not the run gave up on them.
 - The command exits with 0 whatever the verdicts are, with 2 for a mistake in its command line, with
   3 if it can't write its output, and with 102 if it runs out of memory.

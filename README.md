@@ -13,6 +13,7 @@ network and disk, crashes them, and prints the verdicts and the credit earned.
     tmp/main --loss 50 --duplicates 50 --crashes 10
     tmp/main ann:honest ann:honest                       # one owner can't settle anything
     tmp/main mal:colluder max:colluder ann:slow bob:slow # two owners who collude can
+    tmp/main --loss 95 --jobs 1000 ann:honest bob:honest # the run gives up
     tmp/main --trace --jobs 1 --crashes 1 --seed 3 ann:honest bob:honest mal:cheat
 
 The last of those prints [test/traced.out](test/traced.out), whose verdicts are:
@@ -37,6 +38,18 @@ As many colluding owners as `--quorum` can get a wrong answer accepted. The vali
 that, but the simulation does, and the report says so. A run of 100,000 jobs takes about 3 seconds
 and 370 MB. Jobs that hundreds of hosts work on are much slower: twice the hosts can take eight times
 as long. Finding a quorum of dozens among results that nearly all match can take exponential time.
+
+## When a run gives up
+A run ends once nothing has been saved for a simulated hour, even if its hosts are still trying.
+- It gave up on a job that has no answer, if some host that isn't a quitter has no stored result for
+  it, whether or not that host was asked or could have completed a quorum. The job's line is then
+  `Job 491: undecided when the run gave up`.
+- It gave up on an assignment that has no stored result, if its host isn't a quitter, whether or not
+  the job has an answer.
+
+If it gave up on anything, the report has one more line at its end:
+
+    Gave up:  on 526 of the jobs, and on 1 of the assignments
 
 ## What's proved
 The proofs are about calls that return. Apart from comparing two results, they don't rule out a
@@ -97,6 +110,6 @@ and reordered messages. It also predicts the validator's reply to each of a seri
 | search, scheduler, validator | What the validator decides |
 | server, journal, host, protocol | The nodes, and their messages |
 | agenda, network, disk, folding, simulation | The simulated world |
-| main, roster, report | The command |
+| main, roster, report, work_left | The command |
 | proofs/journal | The journal's lemmas. Other proofs are beside their code |
 | auditor.tests | The tests' own copy of the rules |

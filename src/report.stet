@@ -5,6 +5,7 @@ import ./quorum { HostId }
 import ./scheduler
 import ./scores { matches }
 import ./simulation { Event, Outcome, Scenario }
+import ./work_left { WorkLeft }
 
 const after_every_deadline = Duration.from_ms(Int.max_value())
 
@@ -16,11 +17,12 @@ table describe(reason: Reason) -> Str {
   :poor_record  => "a host has a poor record"
 }
 
-// Gives the verdicts on each job, then the hosts' credit, and then the run's totals. `names` has
-// the name of each host.
+// Gives the verdicts on each job, then the hosts' credit, the run's totals, and any work that it
+// gave up on. `names` has the name of each host.
 pub fn write<E>(scenario: Scenario, names: [Text], outcome: Outcome, add: fn([u8]) fails E) {
+  left = WorkLeft.new(scenario.machines, outcome.ledger)
   for id in 0..scenario.job_count {
-    add("Job {id + 1}: {conclusion(scenario, outcome.ledger, id)}\n")
+    add("Job {id + 1}: {conclusion(scenario, outcome.ledger, left, id)}\n")
     add(verdicts(names, outcome.ledger, id))
     add("\n")
   }
@@ -28,9 +30,11 @@ pub fn write<E>(scenario: Scenario, names: [Text], outcome: Outcome, add: fn([u8
   add(credits(scenario, names, outcome.ledger))
   add("\n")
   add(totals(scenario, outcome))
+  if gave_up_line(left) is some(line) { add(line) }
 }
 
-fn conclusion(scenario: Scenario, ledger: Ledger, id: JobId) -> Text {
+fn conclusion(scenario: Scenario, ledger: Ledger, left: WorkLeft, id: JobId) -> Text {
+  if left.jobs[id] { return "undecided when the run gave up" }
   accepted = ledger.jobs[id].accepted else {
     reason = scheduler.reason_to_ask(ledger, id, after_every_deadline)
     return "undecided, because {describe(reason)}"
@@ -103,6 +107,13 @@ fn totals(scenario: Scenario, outcome: Outcome) -> Text {
     Crashes:  {tally.validator_crashes} of the validator, {tally.host_crashes} of hosts
 
     """
+}
+
+// Returns none if the run left no work.
+fn gave_up_line(left: WorkLeft) -> Text? {
+  jobs = left.jobs.count(is_left => is_left)
+  if jobs == 0 and left.assignments == 0 { return none }
+  "Gave up:  on {jobs} of the jobs, and on {left.assignments} of the assignments\n"
 }
 
 // Returns none for a routine reply, which would crowd out the rest.
