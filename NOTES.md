@@ -23,6 +23,7 @@
 7. While a job lacks a quorum, the validator keeps asking for more results.
 8. A report says that the run gave up exactly when it left work that a host other than a quitter had
    still to do, and counts that work rightly.
+9. No run gives up until nothing has been saved for a full simulated hour.
 
 ## Other rules
 - The accepted answer is the quorum's earliest result from a host with a good record, or its earliest

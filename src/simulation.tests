@@ -1,4 +1,4 @@
-import ./auditor { Auditor, random_scenario }
+import ./auditor { Auditor, harsh_scenario, random_scenario }
 import ./record { Record }
 
 const rough = Faults { loss: 20, duplicates: 20, host_crashes: 15, validator_crashes: 4 }
@@ -46,9 +46,48 @@ test "an owner's one sound machine is reached behind their bad ones" (seed: u64)
   expect accepted_count(outcome_of(scenario_of(seed, machines))) == 8
 }
 
-test "a run ends even if no message arrives" {
+test "a run ends after an hour if no message arrives" {
   outcome = outcome_of(scenario_of(1, [(0, :honest), (1, :honest)], Faults { loss: 100 }))
   expect accepted_count(outcome) == 0 and outcome.traffic.lost == outcome.traffic.sent
+  expect outcome.traffic.sent == 3602  // Each host asks at the start, and then every 2 seconds.
+}
+
+// Checks the run against one that's timed by watching the disk. That one stops when the auditor
+// agrees that it's done, or after an hour with nothing saved. It sees a write or a crash through.
+fn check_length(scenario: Scenario) {
+  var world = World.new(scenario), auditor = Auditor.new(scenario), saved_at = 0s
+  while world.agenda.next() is some(action) {
+    now = world.agenda.now
+    synced = world.disk.synced
+    if world.server is not none
+        and not world.is_crash_coming
+        and synced == world.disk.contents.size {
+      if now > saved_at + 1h { break }
+      if world.is_all_done() {
+        expect auditor.answers.size == scenario.job_count and auditor.owed() == []
+        break
+      }
+    }
+
+    world.perform(action)
+    if world.disk.synced > synced { saved_at = now }
+    expect world.last_saved == saved_at  // A moment's error would seldom show in the outcome.
+    for event in replace(edit world.events, []) { auditor.observe(now, event) }
+  }
+
+  expect outcome_of(scenario) == world.finish()
+}
+
+test "an unfinished run goes on for just an hour after the last thing that was saved" (seed: u64) {
+  check_length(harsh_scenario(seed))
+}
+
+// One host can't settle a job, so these runs are unfinished. A host that always crashes gets only
+// its assignment saved. Otherwise an upload is last, and among so many crashes a restart saves a
+// few.
+test "the hour starts again with each save, whatever was saved and however" {
+  faults = each(Faults { host_crashes: 100 }, Faults { validator_crashes: 1000 })
+  check_length(Scenario { ..scenario_of(1, [(0, :slow)], faults), job_count: 300 })
 }
 
 test "a run ends as soon as its work is done" {
