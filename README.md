@@ -87,6 +87,13 @@ survived, or by settling a job. What it adds is proved to obey the ledger's rule
 nothing after a crash that lost nothing is only tested. So is the loop that takes the simulation
 from one message or crash to the next.
 
+**Giving up:**
+- The jobs that a run gave up on, and the number of assignments, are worked out from its final ledger
+  exactly as "When a run gives up" says. Counting those jobs and printing them are only tested.
+- The simulation calls an unfinished run over only when nothing is waiting to be saved, and the last
+  save was over an hour ago. Telling that a run has finished is only tested, and so is the loop that
+  stops it.
+
 ## What's only tested
 An auditor with its own copy of the rules follows random runs, with crashes and with lost, repeated
 and reordered messages. It also predicts the validator's reply to each of a series of random requests.
@@ -100,7 +107,10 @@ and reordered messages. It also predicts the validator's reply to each of a seri
   crash cut off. The journal is torn at every byte.
 - That the options and the hosts' owners reach the rules as they were given.
 - That each line of the report says what happened, and that each reply agrees with the events before
-  it. The trace's wording is compared with one stored run.
+  it. That includes runs whose faults make them give up. The trace's wording is compared with one
+  stored run.
+- That a run stops once its work is done or its quiet hour is up, and neither sooner nor later. It's
+  compared with a run that's timed by watching the disk.
 - The hosts, how often they crash, and the simulated network and clock.
 
 ## The code

@@ -106,6 +106,17 @@ type World {
   // No message, and no crash of a host or of the validator, undoes any of that.
   claim every method { @safe.ledger.keeps(old @safe.ledger) }
 
+  // The quiet time starts again whenever more of the journal is saved, and at no other moment.
+  claim every method { @has_timed_saves_since(old self) }
+
+// Whether the clock stood still, and `last_saved` has its time if any more has been saved.
+spec fn World.has_timed_saves_since(self, before: World) -> Bool {
+  @agenda.now == before.agenda.now
+    and @bytes_saved >= before.bytes_saved
+    and @last_saved
+      == if @bytes_saved > before.bytes_saved { @agenda.now } else { before.last_saved }
+}
+
 // Whether the ledger has any assignment or result that the action tells a host of.
 spec fn tells_only(action: Action, ledger: Ledger) -> Bool {
   if action is :deliver_reply(id, reply) { is_recorded(ledger, id, reply) }
@@ -150,6 +161,11 @@ fn World.finish(take self) -> Outcome {
 }
 
 fn World.is_over(self) -> Bool {
+  // An unfinished run only ends when all that was written has been saved for over an hour.
+  claim if result and not @is_all_done() {
+    @bytes_saved >= @disk.contents.size and @agenda.now - @last_saved > 1h
+  }
+
   if @is_crash_coming or @server is none or @bytes_saved < @disk.contents.size { return false }
   @is_all_done() or @agenda.now - @last_saved > quiet_time
 }
@@ -236,6 +252,8 @@ fn World.sync(edit self) {
   @safe = proof_only(running.snapshot())
   requests = replace(edit @held_requests, [])
   for at, (id, reply) in replies {
+    invariant @has_timed_saves_since(old self)
+
     @note_saved_entries(requests[at].journal_size)
     if requests[at].repeated_job is some(job_id) {
       @tally.repeated_uploads += 1
