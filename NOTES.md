@@ -1,16 +1,7 @@
 # Notes
 
 ## Open questions
-- **Should the accepted answers outlive the command?** The spec has the command simulate crashes, so
-  the validator's disk is simulated too, and the command writes no file.
-- **What is a poor record, and how much more does it demand?** Here a host's record is poor while
-  more than one in five of its judged results are invalid, and its result then counts for half.
-- **Does a late result earn credit?** Here it does, if it matches the accepted answer.
-- **Should the options have upper limits?** Here they have none. A huge `--jobs` or `--scores` runs
-  out of memory, and a `--quorum` of 50 among 100 noisy hosts can take over a minute for one job. A
-  limit would also refuse runs that work.
-- **Should a new host be trusted?** Here it counts in full at once. So a quorum of quick colluders
-  wins nearly every job, and gives the honest hosts poor records. New hosts could count for half.
+None.
 
 ## Rules that must always hold
 1. An answer is accepted only when enough volunteers agree on it: every two of them match directly,
@@ -26,13 +17,17 @@
 9. No run gives up until nothing has been saved for a full simulated hour.
 
 ## Other rules
+- The disk is simulated, and the command writes no file.
+- A record is poor while more than one in five of its judged results are invalid, and its host then
+  counts for half.
+- A late result earns credit if it matches the answer.
 - The accepted answer is the quorum's earliest result from a host with a good record, or its earliest
   of all if it has no such host.
 - A result with the wrong number of scores never joins a quorum. Like any other, it's pending until
   the job has an answer.
 - A job that never gets an answer earns nobody credit.
-- A new host has a good record, and a missed deadline doesn't count against one. Records belong to
-  hosts, and not to owners.
+- A new host has a good record, so it counts in full. A missed deadline doesn't count against a
+  record. Records belong to hosts, and not to owners.
 - A host has one assignment at a time, and gets each job at most once. After a minute the validator
   stops counting on it, and asks another.
 - A host is given the first job that needs it. A job needs another result while it would lack a
@@ -51,5 +46,6 @@
 - A host has one chance to crash each time that it starts work. It then hears nothing for 20 seconds.
 - A run ends when all of its work is done, or when nothing has been saved for a simulated hour. Jobs
   that are still open then count as undecided, whether or not the run gave up on them.
+- The options get no upper limits to save time or memory. README.md gives the practical ones.
 - The command exits with 0 whatever the verdicts are, with 2 for a mistake in its command line, with
   3 if it can't write its output, and with 102 if it runs out of memory.

@@ -35,9 +35,17 @@ Give each host as OWNER:KIND.
 | quitter | Takes one assignment, and disappears |
 
 As many colluding owners as `--quorum` can get a wrong answer accepted. The validator can't know
-that, but the simulation does, and the report says so. A run of 100,000 jobs takes about 3 seconds
-and 370 MB. Jobs that hundreds of hosts work on are much slower: twice the hosts can take eight times
-as long. Finding a quorum of dozens among results that nearly all match can take exponential time.
+that, but the simulation does, and the report says so.
+
+## Practical limits
+Nothing stops the options from asking for more time or memory than there is. Times vary by machine.
+- A run of 100,000 jobs takes about 4 seconds and 240 MB, and a million take ten times as much.
+  `--scores 1000000` takes 3 seconds and 630 MB. A run that has no memory left exits with 102.
+- Jobs that hundreds of hosts work on are much slower: twice the hosts can take eight times as long.
+- The search for a quorum can take exponential time when many results match some of the others but
+  not all, as honest ones do once `--noise` is over half of `--tolerance`. Even a quorum of 10 can be
+  slow. With 300 honest owners, `--jobs 10 --noise 4 --scores 10 --quorum 12` takes 12 to 16 seconds.
+  A quorum of 8 takes about 1 second, one of 10 about 10, and one of 14 over 30.
 
 ## When a run gives up
 A run ends once nothing has been saved for a simulated hour, even if its hosts are still trying.
