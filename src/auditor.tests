@@ -17,13 +17,24 @@ pub type Auditor {
   pub readonly answers: Map<Int, List<Int>> = Map(),
   pub readonly in_quorum: Set<(Int, Int)> = Set(),
   pub readonly late: Set<(Int, Int)> = Set(),
+  pub readonly failed: Set<(Int, Int)> = Set(),
   restarted_at: Duration? = none,
+  due_next: Deque<(Duration, Event)> = Deque(),  // what has to follow an upload at once
 }
 
 pub fn Auditor.new(scenario: Scenario) -> Auditor { Auditor { scenario } }
 
 pub fn within(a: [Int], b: [Int], tolerance: Int) -> Bool {
   a.size == b.size and every i in 0..a.size { (a[i] - b[i]).abs() <= tolerance }
+}
+
+pub fn Auditor.is_check(self, job: Int) -> Bool {
+  @scenario.check_spacing > 0 and job % @scenario.check_spacing == 0
+}
+
+pub fn Auditor.is_untrue(self, job: Int, scores: [Int]) -> Bool {
+  truth = @scenario.folding().true_scores(job)
+  not within(scores, truth, @scenario.rules.tolerance + @scenario.noise)
 }
 
 pub fn Auditor.record(self, id: Int) -> Record {
@@ -57,6 +68,11 @@ fn Auditor.uploaders(self, job: Int) -> List<Int> {
   @results.filter_map((key, _) => if key.0 == job { key.1 } else { none })
 }
 
+// The uploaders whose results may join a quorum.
+fn Auditor.voters(self, job: Int) -> List<Int> {
+  @uploaders(job).filter(id => not @failed.has((job, id)))
+}
+
 // The hosts that were given the job less than a minute ago.
 fn Auditor.asked_lately(self, job: Int, now: Duration) -> List<Int> {
   @asked(job).filter(id => now < @assigned[(job, id)].deadline)
@@ -80,9 +96,10 @@ fn Auditor.unfinished(self, id: Int) -> Int? {
 }
 
 fn Auditor.agree(self, job: Int, hosts: [Int]) -> Bool {
+  voters = @voters(job)
   for i, a in hosts {
     scores = @results.get((job, a)) else return false
-    if scores.size != @scenario.rules.score_count { return false }
+    if scores.size != @scenario.rules.score_count or not voters.has(a) { return false }
     for b in hosts[..i] {
       if @owner(a) == @owner(b) { return false }
       if not within(scores, @results[(job, b)], @scenario.rules.tolerance) { return false }
@@ -117,20 +134,18 @@ fn Auditor.could_settle(self, job: Int, hoped_for: [Int]) -> Bool {
 // The first reason that's true of the job. One that needs more results always has one.
 pub fn Auditor.reason(self, job: Int, now: Duration) -> Reason? {
   Rules { quorum, tolerance, score_count } = @scenario.rules
-  uploaders = @uploaders(job)
-  counted_on = uploaders + @awaited(job, now)
-  overdue = @asked(job).size - uploaders.size - @at_work(job, now).size
+  voters = @voters(job)
+  counted_on = voters + @awaited(job, now)
+  overdue = @asked(job).size - @uploaders(job).size - @at_work(job, now).size
   if counted_on.size + overdue < quorum { return :too_few }
   if counted_on.size < quorum { return :overdue }
 
-  results = uploaders.map(id => @results[(job, id)])
+  results = voters.map(id => @results[(job, id)])
   if results.any(a => a.size != score_count or results.any(b => not within(a, b, tolerance))) {
     return :conflict
   }
 
-  if uploaders.any(a => uploaders.any(b => a != b and @owner(a) == @owner(b))) {
-    return :shared_owner
-  }
+  if voters.any(a => voters.any(b => a != b and @owner(a) == @owner(b))) { return :shared_owner }
 
   if counted_on.any(id => @is_poor(id)) { :poor_record } else { none }
 }
@@ -197,17 +212,26 @@ pub fn Auditor.check_entry(edit self, entry: Entry) {
       expect @assigned.has((job, id)) and not @results.has((job, id))
       @results[(job, id)] = scores
       if @answers.has(job) { @late.add((job, id)) }
+      if @is_check(job) and @is_untrue(job, scores) { @failed.add((job, id)) }
     }
     :accepted(job, hosts) => {
       quorum = hosts.map(id => Int(id))
       expect not @answers.has(job) and @agree(job, quorum) and @are_enough(quorum)
       @answers[job] = @due_answer(job, quorum)
+      expect not (@is_check(job) and @is_untrue(job, @answers[job]))
       for id in quorum { @in_quorum.add((job, id)) }
     }
   }
 }
 
 pub fn Auditor.observe(edit self, now: Duration, event: Event) {
+  if @due_next.pop_front() is some(due) {
+    expect (now, event) == due
+    return
+  }
+
+  expect event is not :failed_check(_, _)
+
   // The deadline is a minute after a decision, which is saved by the next sync or restart.
   if event is :saved(:assigned(_, _, assignment)) {
     longest_wait = if @restarted_at == now { 5.2s } else { 200ms }
@@ -226,11 +250,16 @@ pub fn Auditor.observe(edit self, now: Duration, event: Event) {
     :repeated_upload(job, id) => { expect @results.has((job, id)) }
     else => {}
   }
+
+  if event is :saved(:uploaded(job, id, _)) and @failed.has((job, id)) {
+    @due_next.push_back((now, :failed_check(job, id)))
+  }
 }
 
 // The ledger has just what was saved, and the answers and records that follow from it. No quorum
 // is left waiting.
 pub fn Auditor.check_ledger(self, ledger: Ledger) {
+  expect @due_next.is_empty()
   for id in 0..@scenario.machines.size { expect ledger.records[id] == @record(id) }
   for job in 0..@scenario.job_count {
     kept = ledger.jobs[job]
@@ -310,4 +339,15 @@ pub fn harsh_scenario(seed: u64) -> Scenario {
   }
 
   scenario
+}
+
+// The same run with checks. Some of its hosts turn to colluding, so that there are lies to catch.
+pub fn with_checks(scenario: Scenario) -> Scenario {
+  var rng = random.stream(scenario.seed, 1), checked = copy scenario
+  checked.check_spacing = rng.between(1, 4)
+  for edit machine in checked.machines {
+    if rng.below(5) == 0 { machine.behavior = :colluder }
+  }
+
+  checked
 }

@@ -1,6 +1,7 @@
 // What the validator knows: who was assigned each job, what they uploaded, which answer was
 // accepted, and each host's record. Only this module can change it, so the rules here hold whatever
 // the rest of the program does.
+import ./checks { Checks }
 import ./quorum { Ballot, HostId, OwnerId, Rules, form_quorum }
 import ./record { Record, Verdict }
 import ./scores { Scores, Tolerance, are_close, matches }
@@ -9,20 +10,26 @@ import ./scores { Scores, Tolerance, are_close, matches }
 pub type JobId = Size
 
 // What's fixed before the work starts. `owners` has the owner of each host.
-pub data Project { rules: Rules, owners: List<OwnerId>, job_count: Size }
+pub data Project {
+  rules: Rules,
+  owners: List<OwnerId>,
+  job_count: Size,
+  checks: Checks = Checks {},
+}
 
 // Why the validator asked for a result.
 pub type Reason = too_few | overdue | conflict | shared_owner | poor_record
 
 pub data Assignment { deadline: Duration, reason: Reason }
 
-// A late upload is one that came after the answer was accepted.
-pub data Upload { scores: Scores, is_late: Bool }
+// A late upload is one that came after the answer was accepted. Only a check's can have failed.
+pub data Upload { scores: Scores, is_late: Bool, has_failed: Bool }
 
 pub data Acceptance { answer: Scores, quorum: List<Ballot> }
 
 // A host is assigned a job at most once, so a job and a host identify an assignment.
 pub data Job {
+  is_check: Bool = false,
   assignments: Map<HostId, Assignment> = Map(),
   uploads: Map<HostId, Upload> = Map(),
   accepted: Acceptance? = none,
@@ -35,6 +42,7 @@ pub type Refusal =
   | not_assigned
   | already_uploaded
   | not_uploaded
+  | cannot_vote
   | already_accepted
   | no_quorum
 
@@ -141,14 +149,20 @@ pub fn Ledger.new(project: Project) -> Ledger {
 
   Ledger {
     project,
-    jobs: List.filled(project.job_count, Job {}),
+    jobs: List.filled_by(project.job_count, id => Job { is_check: project.checks.has(id) }),
     records: List.filled(project.owners.size, Record {}),
   }
 }
 
-// Returns a host's result for a job, weighed by the host's record as it is now.
+// Whether the host has a result for the job that may join a quorum.
+pub fn Ledger.can_vote(self, id: JobId, host: HostId) -> Bool {
+  @jobs[id].uploads.get(host) is some(upload) and not upload.has_failed
+}
+
+// Returns a host's result for a job, weighed by the host's record as it is now, if it can vote.
 pub fn Ledger.ballot(self, id: JobId, host: HostId) -> Ballot? {
-  upload = try @jobs[id].uploads.get(host)
+  if not @can_vote(id, host) { return none }
+  upload = @jobs[id].uploads[host]
   standing = @records[host].standing()
   Ballot { host, owner: @project.owners[host], standing, scores: upload.scores }
 }
@@ -200,7 +214,8 @@ pub fn Ledger.upload(edit self, id: JobId, host: HostId, scores: Scores) {
   edit job = @jobs[id]
   if not job.assignments.has(host) { fail Refusal.not_assigned }
   if job.uploads.has(host) { fail Refusal.already_uploaded }
-  job.uploads[host] = Upload { scores, is_late: job.accepted is not none }
+  has_failed = @project.checks.is_failed_by(id, scores)
+  job.uploads[host] = Upload { scores, is_late: job.accepted is not none, has_failed }
   if job.verdict(host, @project.rules.tolerance) is some(verdict) { @records[host].add(verdict) }
 }
 
@@ -239,10 +254,11 @@ pub fn Ledger.accept(edit self, id: JobId, hosts: [HostId]) {
   for at, host in hosts {
     invariant quorum.size == at
     invariant every i in 0..at {
-      @jobs[id].uploads.has(hosts[i]) and quorum[i] == ballot_of(self, id, hosts[i])
+      has_vote(self, id, hosts[i]) and quorum[i] == ballot_of(self, id, hosts[i])
     }
 
-    quorum.push(@ballot(id, host) else fail Refusal.not_uploaded)
+    if not @jobs[id].uploads.has(host) { fail Refusal.not_uploaded }
+    quorum.push(@ballot(id, host) else fail Refusal.cannot_vote)
   }
 
   prove identical(quorum, hosts.map(host => ballot_of(self, id, host)))
@@ -252,11 +268,16 @@ pub fn Ledger.accept(edit self, id: JobId, hosts: [HostId]) {
   add_verdicts(edit @records, @jobs[id], @project.rules.tolerance)
 }
 
-// Whether the hosts have all uploaded results for the job, which are a quorum by their records now.
+// Whether the hosts all have votes on the job, which are a quorum by their records now.
 spec fn are_quorum(ledger: Ledger, id: Int, hosts: [HostId]) -> Bool {
-  job = ledger.jobs.get(id) else return false
-  (every host in hosts { job.uploads.has(host) })
+  (every host in hosts { has_vote(ledger, id, host) })
     and form_quorum(hosts.map(host => ballot_of(ledger, id, host)), ledger.project.rules)
+}
+
+spec fn has_vote(ledger: Ledger, id: Int, host: Int) -> Bool {
+  ledger.jobs.get(id) is some(job)
+    and job.uploads.get(host) is some(upload)
+    and not upload.has_failed
 }
 
 // The defaults are for a host that hasn't uploaded, which is in no quorum.

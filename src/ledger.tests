@@ -1,7 +1,7 @@
 // Hosts 0 and 1 share an owner. Every host has been assigned all of the jobs.
-fn assigned_ledger() -> Ledger {
+fn assigned_ledger(checks: Checks = Checks {}) -> Ledger {
   rules = Rules { quorum: 2, tolerance: 5, score_count: 1 }
-  var ledger = Ledger.new(Project { rules, owners: [0, 0, 1, 2, 3], job_count: 2 })
+  var ledger = Ledger.new(Project { rules, owners: [0, 0, 1, 2, 3], job_count: 2, checks })
   for id in 0..2 {
     for host in 0..5 {
       ledger.assign(id, host, Assignment { deadline: 1m, reason: :too_few })
@@ -81,4 +81,17 @@ test "unknown jobs and hosts are refused" {
   expect ledger.upload(2, 0, [1]) fails :unknown_job
   expect ledger.upload(0, 5, [1]) fails :not_assigned
   expect ledger.accept(2, [0, 2]) fails :unknown_job
+}
+
+// Job 0 is a check, and job 1 isn't.
+const first_is_100 = Checks { truths: [[100], none], margin: 7 }
+
+test "a failed result can't join a quorum, but is paid if it matches the answer" {
+  var ledger = assigned_ledger(first_is_100)
+  ledger.upload(0, 0, [108])
+  ledger.upload(0, 2, [107])
+  ledger.upload(0, 3, [106])
+  expect ledger.accept(0, [2, 0]) fails :cannot_vote
+  ledger.accept(0, [2, 3])
+  expect ledger.jobs[0].accepted?.answer == [107] and credits(ledger) == [10, 0, 10, 10, 0]
 }

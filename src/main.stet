@@ -33,6 +33,7 @@ data Options {
   quorum: QuorumSize = 2,     // how many owners with good records have to agree
   tolerance: u32 = 5,         // how far apart matching scores may be
   noise: u32 = 2,             // how far an honest score may be from the true one
+  check: u32 = 0,             // spot-check jobs 1, 1+N, 1+2N and so on, or none if N is 0
   loss: Percent = 10,         // percentage of messages that are lost
   duplicates: Percent = 10,   // percentage of the others that arrive twice
   host_crashes: Percent = 5,  // percentage of the times that a host crashes when given work
@@ -55,6 +56,7 @@ fn Options.scenario(self, roster: Roster) -> Scenario {
       host_crashes: @host_crashes,
       validator_crashes: @crashes,
     },
+    check_spacing: @check,
   }
 }
 

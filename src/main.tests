@@ -1,6 +1,6 @@
 // These tests run the real main on a simulated machine.
 import server/scenarios { run_command }
-import ./auditor { random_scenario }
+import ./auditor { random_scenario, with_checks }
 
 fn with_tool(scene: fn()) { scenarios.run(main, autostart: false, scene) }
 
@@ -81,17 +81,18 @@ test "an answer has as many scores as --scores says" with scenarios {
 }
 
 fn command_line(scenario: Scenario) -> Text {
-  Scenario { seed, rules, job_count, machines, noise, faults } = scenario
+  Scenario { seed, rules, job_count, machines, noise, faults, check_spacing } = scenario
   hosts = machines.map(machine => "o{machine.owner}:{machine.behavior.name}").join(" ")
   "--seed {seed} --jobs {job_count} --noise {noise} --quorum {rules.quorum} "
     + "--tolerance {rules.tolerance} --scores {rules.score_count} "
+    + "--check {check_spacing} "
     + "--loss {faults.loss} --duplicates {faults.duplicates} "
     + "--host-crashes {faults.host_crashes} --crashes {faults.validator_crashes} {hosts}"
 }
 
 // report.tests checks the reports of these same scenarios against what happened.
 test "the command runs the scenario that its options describe" (seed: u64) with scenarios {
-  scenario = random_scenario(seed)
+  scenario = each(random_scenario(seed), with_checks(random_scenario(seed)))
   var names = List<Text>(), expected = List<u8>()
   for id, machine in scenario.machines {
     number = scenario.machines[..id + 1].count(other => other.owner == machine.owner)
@@ -108,6 +109,7 @@ test "a mistake in the command line exits with 2" with scenarios {
     ("--quorum 1", "--quorum"),
     ("--jobs 0", "--jobs"),
     ("--scores 0", "--scores"),
+    ("--check -1", "--check"),
     ("--loss 101", "--loss"),
     ("--tolerance -1", "--tolerance"),
     ("ann", "write a host as OWNER:KIND"),

@@ -22,7 +22,9 @@ table describe(reason: Reason) -> Str {
 pub fn write<E>(scenario: Scenario, names: [Text], outcome: Outcome, add: fn([u8]) fails E) {
   left = WorkLeft.new(scenario.machines, outcome.ledger)
   for id in 0..scenario.job_count {
-    add("Job {id + 1}: {conclusion(scenario, outcome.ledger, left, id)}\n")
+    add(
+      "Job {id + 1}: {conclusion(scenario, outcome.ledger, left, id)}{label(outcome.ledger, id)}\n"
+    )
     add(verdicts(names, outcome.ledger, id))
     add("\n")
   }
@@ -30,6 +32,7 @@ pub fn write<E>(scenario: Scenario, names: [Text], outcome: Outcome, add: fn([u8
   add(credits(scenario, names, outcome.ledger))
   add("\n")
   add(totals(scenario, outcome))
+  if scenario.check_spacing > 0 { add(check_totals(outcome.ledger)) }
   if gave_up_line(left) is some(line) { add(line) }
 }
 
@@ -44,11 +47,15 @@ fn conclusion(scenario: Scenario, ledger: Ledger, left: WorkLeft, id: JobId) -> 
   "accepted {accepted.answer}, but the truth is {scenario.folding().true_scores(id)}"
 }
 
+fn label(ledger: Ledger, id: JobId) -> Str {
+  if ledger.jobs[id].is_check { " (check)" } else { "" }
+}
+
 // Whether the job has an answer that no honest result could match. Only a simulation can know this.
 fn is_wrong(scenario: Scenario, ledger: Ledger, id: JobId) -> Bool {
   accepted = ledger.jobs[id].accepted else return false
   truth = scenario.folding().true_scores(id)
-  not matches(accepted.answer, truth, scenario.rules.tolerance + scenario.noise)
+  not matches(accepted.answer, truth, scenario.margin())
 }
 
 // One indented row for each assignment, in the order that they were made.
@@ -57,6 +64,7 @@ fn verdicts(names: [Text], ledger: Ledger, id: JobId) -> Text {
   var rows = List<List<Text>>()
   for host, assignment in job.assignments {
     var row: List<Text> = ["  {names[host]}", verdict(ledger, id, host)]
+    if job.uploads.get(host)?.has_failed == true { row[1].add(", failed check") }
     row.push(if job.uploads.get(host) is some(upload) { "{upload.scores}" } else { "-" })
     if assignment.reason != :too_few { row.push("asked because {describe(assignment.reason)}") }
     rows.push(row)
@@ -109,6 +117,12 @@ fn totals(scenario: Scenario, outcome: Outcome) -> Text {
     """
 }
 
+fn check_totals(ledger: Ledger) -> Text {
+  checks = ledger.jobs.count(job => job.is_check)
+  failed = ledger.jobs.sum(job => job.uploads.count((_, upload) => upload.has_failed))
+  "Checks:   on {checks} of the jobs, failed by {failed} of the results\n"
+}
+
 // Returns none if the run left no work.
 fn gave_up_line(left: WorkLeft) -> Text? {
   jobs = left.jobs.count(is_left => is_left)
@@ -126,6 +140,7 @@ pub fn trace_line(names: [Text], now: Duration, event: Event) -> Text? {
     :saved(:accepted(id, hosts)) => {
       "job {id + 1} is accepted from {hosts.map(host => names[host]).join(", ")}"
     }
+    :failed_check(id, host) => "{names[host]} fails the check on job {id + 1}"
     :repeated_upload(id, host) => "{names[host]} uploads job {id + 1} again, which is ignored"
     :replied(host, :not_yours(id)) => "{names[host]} uploads job {id + 1} unasked, which is refused"
     :replied(_, _) => return none

@@ -1,4 +1,4 @@
-import ./auditor { Auditor, harsh_scenario, random_scenario, within }
+import ./auditor { Auditor, harsh_scenario, random_scenario, with_checks, within }
 import ./ledger { Assignment }
 import ./network { Traffic }
 import ./quorum { Rules }
@@ -26,10 +26,6 @@ fn in_words(reason: Reason) -> Text {
   }
 }
 
-fn is_untrue(scenario: Scenario, job: Int, answer: [Int]) -> Bool {
-  not within(answer, scenario.folding().true_scores(job), scenario.rules.tolerance + scenario.noise)
-}
-
 fn jobs_given_up(audit: Auditor) -> Set<Int> {
   Set.of(audit.owed().map(((job, _)) => job).filter(job => not audit.answers.has(job)))
 }
@@ -41,16 +37,17 @@ fn due_conclusion(audit: Auditor, job: Int) -> Text {
     return "undecided, because {in_words(reason)}"
   }
 
-  if not is_untrue(audit.scenario, job, answer) { return "accepted {answer}" }
+  if not audit.is_untrue(job, answer) { return "accepted {answer}" }
   "accepted {answer}, but the truth is {audit.scenario.folding().true_scores(job)}"
 }
 
 fn due_verdict(audit: Auditor, job: Int, id: Int) -> Text {
   scores = audit.results.get((job, id)) else return "no result -"
-  answer = audit.answers.get(job) else return "pending {scores}"
-  if audit.in_quorum.has((job, id)) { return "valid, in quorum {scores}" }
+  end = if audit.failed.has((job, id)) { ", failed check {scores}" } else { " {scores}" }
+  answer = audit.answers.get(job) else return "pending{end}"
+  if audit.in_quorum.has((job, id)) { return "valid, in quorum{end}" }
   word = if within(scores, answer, audit.scenario.rules.tolerance) { "valid" } else { "invalid" }
-  if audit.late.has((job, id)) { "{word}, late {scores}" } else { "{word} {scores}" }
+  if audit.late.has((job, id)) { "{word}, late{end}" } else { "{word}{end}" }
 }
 
 // What the report should say, going by the run's events. Only the network counts its messages.
@@ -58,7 +55,8 @@ fn due_report(audit: Auditor, events: [Event], traffic: Traffic) -> List<Text> {
   scenario = audit.scenario
   var lines = List<Text>()
   for job in 0..scenario.job_count {
-    lines.push("Job {job + 1}: {due_conclusion(audit, job)}")
+    mark = if audit.is_check(job) { " (check)" } else { "" }
+    lines.push("Job {job + 1}: {due_conclusion(audit, job)}{mark}")
     for id in audit.asked(job) {
       reason = audit.assigned[(job, id)].reason
       why = if reason == :too_few { "" } else { " asked because {in_words(reason)}" }
@@ -77,7 +75,7 @@ fn due_report(audit: Auditor, events: [Event], traffic: Traffic) -> List<Text> {
   }
 
   accepted = audit.answers.size
-  wrong = audit.answers.count((job, answer) => is_untrue(scenario, job, answer))
+  wrong = audit.answers.count((job, answer) => audit.is_untrue(job, answer))
   repeats = events.count(event => event is :repeated_upload(_, _))
   crashes = events.count(event => event is :validator_crashed)
   host_crashes = events.count(event => event is :host_crashed(_))
@@ -86,6 +84,11 @@ fn due_report(audit: Auditor, events: [Event], traffic: Traffic) -> List<Text> {
   lines.push("Uploads: {audit.results.size} stored, {repeats} ignored as repeats")
   lines.push("Messages: {traffic.sent} sent, {traffic.lost} lost, {traffic.duplicated} duplicated")
   lines.push("Crashes: {crashes} of the validator, {host_crashes} of hosts")
+  if scenario.check_spacing > 0 {
+    checks = scenario.job_count.ceil_div(scenario.check_spacing)
+    lines.push("Checks: on {checks} of the jobs, failed by {audit.failed.size} of the results")
+  }
+
   if not audit.owed().is_empty() {
     jobs = jobs_given_up(audit).size
     assignments = audit.owed().count(pair => audit.assigned.has(pair))
@@ -114,6 +117,14 @@ test "the report says what happened in any run" (seed: u64) {
 
 test "the report says what happened in a run that may not finish" (seed: u64) {
   _ = checked_report(harsh_scenario(seed))
+}
+
+test "the report says what happened in any run with checks" (seed: u64) {
+  _ = checked_report(with_checks(random_scenario(seed)))
+}
+
+test "the report says what happened in a run with checks that may not finish" (seed: u64) {
+  _ = checked_report(with_checks(harsh_scenario(seed)))
 }
 
 test "the report says what happened in runs that give up in every way" {
@@ -152,6 +163,19 @@ test "the report says what happened in runs that have every kind of line" {
   }
 
   expect lines.any(line => line.contains("but the truth is"))
+}
+
+test "the report says what happened in runs that have every kind of line about checks" {
+  var lines = List<Text>()
+  for seed in 0..60 {
+    lines.append(checked_report(with_checks(random_scenario(u64(seed)))))
+  }
+
+  for words in [
+    "] (check)", "results (check)", "pending, failed", "invalid, failed", "late, failed",
+  ] {
+    expect lines.any(line => line.contains(words))
+  }
 }
 
 test "an answer is wrong once it's further from the truth than the tolerance and the noise" {

@@ -9,6 +9,7 @@ pub const time_allowed = 1m
 // A quorum has room for one of an owner's results, so more copies are mostly wasted work.
 const copies_per_owner = 2
 
+// The job's results that may join a quorum.
 pub fn ballots(ledger: Ledger, id: JobId) -> List<Ballot> {
   ledger.jobs[id].uploads.filter_map((host, _) => ledger.ballot(id, host))
 }
@@ -47,11 +48,12 @@ pub fn needs_more(ledger: Ledger, id: JobId, agreed_votes: Int, now: Duration) -
   agreed_votes + hoped_for < ledger.project.rules.votes_needed()
 }
 
-// Says why a job needs more results, given that it does.
+// Says why a job needs more results, given that it does. Failed results are left out.
 pub fn reason_to_ask(ledger: Ledger, id: JobId, now: Duration) -> Reason {
   job = ledger.jobs[id]
   rules = ledger.project.rules
-  counted_on = job.uploads.size + awaited_hosts(ledger, id, now).size
+  voters = job.uploads.count((host, _) => ledger.can_vote(id, host))
+  counted_on = voters + awaited_hosts(ledger, id, now).size
   overdue = job.assignments.count((host, assignment) => {
     now >= assignment.deadline and not job.uploads.has(host)
   })

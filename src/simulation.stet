@@ -2,6 +2,7 @@
 // always gives the same run.
 import random { Rng }
 import ./agenda { Agenda }
+import ./checks { Checks }
 import ./disk { Disk }
 import ./folding { Folding }
 import ./host { Behavior, Host }
@@ -10,6 +11,7 @@ import ./ledger { JobId, Ledger, Project }
 import ./network { Network, Percent, Traffic }
 import ./protocol { Reply, Request }
 import ./quorum { HostId, OwnerId, Rules }
+import ./scores { Scores, Tolerance }
 import ./server { Server, Snapshot }
 import ./validator { Entry, is_recorded }
 
@@ -36,11 +38,25 @@ pub data Scenario {
   machines: List<Machine>,
   noise: u32,
   faults: Faults,
+  check_spacing: Size = 0,  // The first job of every so many is a check. With 0, none is.
 }
 
 pub fn Scenario.project(self) -> Project {
-  Project { rules: @rules, owners: @machines.map(machine => machine.owner), job_count: @job_count }
+  owners = @machines.map(machine => machine.owner)
+  Project { rules: @rules, owners, job_count: @job_count, checks: @checks() }
 }
+
+fn Scenario.checks(self) -> Checks {
+  if @check_spacing == 0 { return Checks {} }
+  truths: List<Scores?> = List.filled_by(@job_count, id => {
+    if id % @check_spacing == 0 { @folding().true_scores(id) } else { none }
+  })
+
+  Checks { truths, margin: @margin() }
+}
+
+// No honest result could match scores that are further than this from the truth.
+pub fn Scenario.margin(self) -> Tolerance { @rules.tolerance + @noise }
 
 pub fn Scenario.folding(self) -> Folding {
   Folding { seed: @seed, score_count: @rules.score_count, noise: @noise }
@@ -48,6 +64,7 @@ pub fn Scenario.folding(self) -> Folding {
 
 pub type Event =
   | saved(Entry)  // The entry is on disk, where no crash can undo it.
+  | failed_check(JobId, HostId)
   | replied(HostId, Reply)
   | repeated_upload(JobId, HostId)
   | validator_crashed
@@ -287,7 +304,17 @@ fn World.note_saved_entries(edit self, end: Size) {
 
     @last_saved = @agenda.now
     @events.push(:saved(entry))
+    if entry is :uploaded(job_id, id, _) {
+      running = @server else panic("only a running validator saves")
+      @events.append(check_events(running.validator.ledger, job_id, id))
+    }
   }
+}
+
+// What came of checking a stored result. It follows from the upload's entry and has none of its
+// own, so no crash can part the two.
+fn check_events(ledger: Ledger, job_id: JobId, id: HostId) -> List<Event> {
+  if ledger.jobs[job_id].uploads[id].has_failed { [:failed_check(job_id, id)] } else { [] }
 }
 
 // Spreads the crashes over the uploads that a run needs. Each strikes where it can do most harm:

@@ -1,4 +1,4 @@
-import ./auditor { Auditor, harsh_scenario, random_scenario }
+import ./auditor { Auditor, harsh_scenario, random_scenario, with_checks }
 import ./record { Record }
 
 const rough = Faults { loss: 20, duplicates: 20, host_crashes: 15, validator_crashes: 4 }
@@ -136,10 +136,17 @@ test "hosts crash at the rate that the scenario gives, whatever the other faults
   expect (host_crash_rate(seed, faults) - faults.host_crashes).abs() <= 6
 }
 
-test "every rule holds for any mix of hosts and faults" (seed: u64) {
-  scenario = random_scenario(seed)
+fn check_rules(scenario: Scenario) {
   var auditor = Auditor.new(scenario)
   outcome = run(scenario, (now, event) => auditor.observe(now, event))
   auditor.check_end(outcome.ledger)
   auditor.check_truth()
+}
+
+test "every rule holds for any mix of hosts and faults" (seed: u64) {
+  check_rules(random_scenario(seed))
+}
+
+test "every rule holds with checks on" (seed: u64) {
+  check_rules(with_checks(random_scenario(seed)))
 }

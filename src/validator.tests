@@ -1,6 +1,7 @@
 import random
-import ./auditor { Auditor, random_scenario }
+import ./auditor { Auditor, random_scenario, with_checks }
 import ./quorum { Rules }
+import ./simulation { Scenario }
 
 // Hosts 0 and 1 share an owner.
 fn project_of(job_count: Size) -> Project {
@@ -157,16 +158,31 @@ fn random_scores(rules: Rules, edit rng: random.Rng) -> Scores {
   List.filled_by(size, _ => rng.below(rules.tolerance + 2))
 }
 
-test "every reply is the one that the rules call for, across restarts" (seed: u64) {
-  scenario = random_scenario(seed)
-  var rng = random.new(seed), now = 0s, entries = List<Entry>(), auditor = Auditor.new(scenario)
+// Most results for a check are near the truth, and some are near where they'd begin to fail.
+fn random_result(audit: Auditor, id: JobId, edit rng: random.Rng) -> Scores {
+  Scenario { rules, noise, .. } = audit.scenario
+  var scores = random_scores(rules, edit rng)
+  if not audit.is_check(id) { return scores }
+  shift = if rng.below(4) == 0 { -rules.tolerance - noise - 1 } else { 0 }
+  for at, score in audit.scenario.folding().true_scores(id).first_items(scores.size) {
+    scores[at] += score + shift
+  }
+
+  scores
+}
+
+fn check_replies(scenario: Scenario) {
+  var rng = random.new(scenario.seed)
+  var now = 0s
+  var entries = List<Entry>()
+  var auditor = Auditor.new(scenario)
   var validator = Validator.recover(scenario.project(), [])
   for _ in 0..150 {
     now += 10s * rng.below(2)  // so that some requests come exactly at a deadline
     host = rng.below(scenario.machines.size)
     stray = rng.below(scenario.job_count + 1)
     id = if rng.below(5) == 0 { stray } else { validator.hosts[host].unfinished else stray }
-    upload = Request.upload(id, random_scores(scenario.rules, edit rng))
+    upload = Request.upload(id, random_result(auditor, id, edit rng))
     request = if rng.below(2) == 0 { Request.want_work } else { upload }
     reply = validator.handle(now, host, request)
     expect reply == auditor.due_reply(now, host, request)
@@ -184,4 +200,12 @@ test "every reply is the one that the rules call for, across restarts" (seed: u6
   }
 
   auditor.check_ledger(validator.ledger)
+}
+
+test "every reply is the one that the rules call for, across restarts" (seed: u64) {
+  check_replies(random_scenario(seed))
+}
+
+test "every reply is the one that the rules call for with checks on" (seed: u64) {
+  check_replies(with_checks(random_scenario(seed)))
 }

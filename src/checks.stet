@@ -1,0 +1,23 @@
+// Spot checks: jobs whose true scores the validator knows, so that it can catch a false result.
+import ./scores { Scores, Tolerance, matches }
+
+pub data Checks {
+  truths: List<Scores?> = [],  // by job, with none for one that isn't a check. Empty if none is.
+  margin: Tolerance = 0,       // how far from the truth a score may be
+}
+
+pub fn Checks.has(self, id: Size) -> Bool { id < @truths.size and @truths[id] is not none }
+
+// A result can only fail if its job is a check.
+pub fn Checks.is_failed_by(self, id: Size, scores: [Int]) -> Bool {
+  id < @truths.size and @truths[id] is some(truth) and not matches(scores, truth, @margin)
+}
+
+test "a result fails if a score is beyond the margin, or it has too few or too many" {
+  checks = Checks { truths: [[100, 200], none], margin: 7 }
+  expect not checks.is_failed_by(0, [107, 193])
+  expect checks.is_failed_by(0, [108, 200]) and checks.is_failed_by(0, [100, 192])
+  expect checks.is_failed_by(0, [100]) and checks.is_failed_by(0, [100, 200, 300])
+  expect checks.is_failed_by(0, [Int.min_value(), Int.max_value()])
+  expect not checks.is_failed_by(each(1, 2), [])
+}
