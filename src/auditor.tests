@@ -58,6 +58,11 @@ pub fn Auditor.is_poor(self, id: Int) -> Bool {
 
 fn Auditor.owner(self, id: Int) -> Int { @scenario.machines[id].owner }
 
+// How many results have failed from this host and its owner's others.
+fn Auditor.strikes(self, id: Int) -> Int { @failed.count(key => @owner(key.1) == @owner(id)) }
+
+pub fn Auditor.is_banned(self, id: Int) -> Bool { @strikes(id) >= @scenario.strike_limit }
+
 // The hosts that have been given the job, earliest first.
 pub fn Auditor.asked(self, job: Int) -> List<Int> {
   @assigned.filter_map((key, _) => if key.0 == job { key.1 } else { none })
@@ -70,7 +75,7 @@ fn Auditor.uploaders(self, job: Int) -> List<Int> {
 
 // The uploaders whose results may join a quorum.
 fn Auditor.voters(self, job: Int) -> List<Int> {
-  @uploaders(job).filter(id => not @failed.has((job, id)))
+  @uploaders(job).filter(id => not @failed.has((job, id)) and not @is_banned(id))
 }
 
 // The hosts that were given the job less than a minute ago.
@@ -78,8 +83,9 @@ fn Auditor.asked_lately(self, job: Int, now: Duration) -> List<Int> {
   @asked(job).filter(id => now < @assigned[(job, id)].deadline)
 }
 
+// No job waits for a banned owner, so their hosts don't count.
 fn Auditor.at_work(self, job: Int, now: Duration) -> List<Int> {
-  @asked_lately(job, now).filter(id => not @results.has((job, id)))
+  @asked_lately(job, now).filter(id => not @results.has((job, id)) and not @is_banned(id))
 }
 
 // A job waits only for each owner's first copy, and only until it has a result from that owner.
@@ -136,7 +142,8 @@ pub fn Auditor.reason(self, job: Int, now: Duration) -> Reason? {
   Rules { quorum, tolerance, score_count } = @scenario.rules
   voters = @voters(job)
   counted_on = voters + @awaited(job, now)
-  overdue = @asked(job).size - @uploaders(job).size - @at_work(job, now).size
+  unanswered = @asked(job).count(id => not @results.has((job, id)) and not @is_banned(id))
+  overdue = unanswered - @at_work(job, now).size
   if counted_on.size + overdue < quorum { return :too_few }
   if counted_on.size < quorum { return :overdue }
 
@@ -152,6 +159,7 @@ pub fn Auditor.reason(self, job: Int, now: Duration) -> Reason? {
 
 fn Auditor.may_ask(self, job: Int, id: Int, now: Duration) -> Bool {
   not @answers.has(job)
+    and not @is_banned(id)
     and not @assigned.has((job, id))
     and @asked_lately(job, now).count(other => @owner(other) == @owner(id)) < 2
 }
@@ -230,7 +238,7 @@ pub fn Auditor.observe(edit self, now: Duration, event: Event) {
     return
   }
 
-  expect event is not :failed_check(_, _)
+  expect event is not :failed_check(_, _) | :banned(_)
 
   // The deadline is a minute after a decision, which is saved by the next sync or restart.
   if event is :saved(:assigned(_, _, assignment)) {
@@ -253,6 +261,7 @@ pub fn Auditor.observe(edit self, now: Duration, event: Event) {
 
   if event is :saved(:uploaded(job, id, _)) and @failed.has((job, id)) {
     @due_next.push_back((now, :failed_check(job, id)))
+    if @strikes(id) == @scenario.strike_limit { @due_next.push_back((now, :banned(@owner(id)))) }
   }
 }
 
@@ -260,7 +269,10 @@ pub fn Auditor.observe(edit self, now: Duration, event: Event) {
 // is left waiting.
 pub fn Auditor.check_ledger(self, ledger: Ledger) {
   expect @due_next.is_empty()
-  for id in 0..@scenario.machines.size { expect ledger.records[id] == @record(id) }
+  for id in 0..@scenario.machines.size {
+    expect ledger.records[id] == @record(id) and ledger.is_banned(id) == @is_banned(id)
+  }
+
   for job in 0..@scenario.job_count {
     kept = ledger.jobs[job]
     expect kept.assignments.size == @asked(job).size and kept.uploads.size == @uploaders(job).size
@@ -272,13 +284,15 @@ pub fn Auditor.check_ledger(self, ledger: Ledger) {
 }
 
 // The jobs and hosts that a result is still due for. A host that isn't a quitter owes one for each
-// of its assignments, and for each job that has no answer.
+// of its assignments, and for each job that has no answer unless it's banned.
 pub fn Auditor.owed(self) -> List<(Int, Int)> {
   var pairs = List<(Int, Int)>()
   for id, machine in @scenario.machines {
     for job in 0..@scenario.job_count {
       if machine.behavior == :quitter or @results.has((job, id)) { continue }
-      if @assigned.has((job, id)) or not @answers.has(job) { pairs.push((job, id)) }
+      if @assigned.has((job, id)) or not (@answers.has(job) or @is_banned(id)) {
+        pairs.push((job, id))
+      }
     }
   }
 
@@ -298,6 +312,15 @@ pub fn Auditor.check_truth(self) {
   for job, answer in @answers {
     truth = @scenario.folding().true_scores(job)
     expect within(answer, truth, @scenario.rules.tolerance + @scenario.noise)
+  }
+}
+
+// However many checks there are, an owner is only banned if they have an unsound machine.
+pub fn Auditor.check_bans(self, ledger: Ledger) {
+  for owner, _ in ledger.bans {
+    expect @scenario.machines.any(machine => {
+      machine.owner == owner and machine.behavior is :faulty | :cheat | :colluder
+    })
   }
 }
 
@@ -345,6 +368,7 @@ pub fn harsh_scenario(seed: u64) -> Scenario {
 pub fn with_checks(scenario: Scenario) -> Scenario {
   var rng = random.stream(scenario.seed, 1), checked = copy scenario
   checked.check_spacing = rng.between(1, 4)
+  checked.strike_limit = u32(rng.between(1, 3))
   for edit machine in checked.machines {
     if rng.below(5) == 0 { machine.behavior = :colluder }
   }

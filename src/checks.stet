@@ -1,9 +1,12 @@
 // Spot checks: jobs whose true scores the validator knows, so that it can catch a false result.
 import ./scores { Scores, Tolerance, matches }
 
+pub type StrikeLimit = u32 where it >= 1
+
 pub data Checks {
-  truths: List<Scores?> = [],  // by job, with none for one that isn't a check. Empty if none is.
-  margin: Tolerance = 0,       // how far from the truth a score may be
+  truths: List<Scores?> = [],     // by job, with none for one that isn't a check. Empty if none is.
+  margin: Tolerance = 0,          // how far from the truth a score may be
+  strike_limit: StrikeLimit = 3,  // how many failed results get an owner banned
 }
 
 pub fn Checks.has(self, id: Size) -> Bool { id < @truths.size and @truths[id] is not none }

@@ -1,6 +1,6 @@
 // What the validator knows: who was assigned each job, what they uploaded, which answer was
-// accepted, and each host's record. Only this module can change it, so the rules here hold whatever
-// the rest of the program does.
+// accepted, each host's record, and who is banned. Only this module can change it, so the rules
+// here hold whatever the rest of the program does.
 import ./checks { Checks }
 import ./quorum { Ballot, HostId, OwnerId, Rules, form_quorum }
 import ./record { Record, Verdict }
@@ -35,9 +35,13 @@ pub data Job {
   accepted: Acceptance? = none,
 }
 
+// The failed result that got an owner banned.
+pub data Ban { job: JobId, host: HostId }
+
 pub type Refusal =
   | unknown_job
   | unknown_host
+  | banned
   | already_assigned
   | not_assigned
   | already_uploaded
@@ -50,6 +54,8 @@ pub type Ledger {
   pub readonly project: Project,
   pub readonly jobs: List<Job>,
   pub readonly records: List<Record>,
+  strikes: Map<OwnerId, Size> = Map(),  // how many of each owner's results have failed
+  pub readonly bans: Map<OwnerId, Ban> = Map(),
 }
   claim @jobs.size == @project.job_count and @records.size == @project.owners.size
 
@@ -154,9 +160,11 @@ pub fn Ledger.new(project: Project) -> Ledger {
   }
 }
 
+pub fn Ledger.is_banned(self, host: HostId) -> Bool { @bans.has(@project.owners[host]) }
+
 // Whether the host has a result for the job that may join a quorum.
 pub fn Ledger.can_vote(self, id: JobId, host: HostId) -> Bool {
-  @jobs[id].uploads.get(host) is some(upload) and not upload.has_failed
+  @jobs[id].uploads.get(host) is some(upload) and not upload.has_failed and not @is_banned(host)
 }
 
 // Returns a host's result for a job, weighed by the host's record as it is now, if it can vote.
@@ -169,7 +177,10 @@ pub fn Ledger.ballot(self, id: JobId, host: HostId) -> Ballot? {
 
 pub fn Ledger.assign(edit self, id: JobId, host: HostId, assignment: Assignment) {
   claim succeeds
-    == (id < @jobs.size and host < @records.size and not (old @jobs)[id].assignments.has(host))
+    == (id < @jobs.size
+      and host < @records.size
+      and not (old self).is_banned(host)
+      and not (old @jobs)[id].assignments.has(host))
   claim if succeeds { @jobs[id].assignments.get(host) == assignment }
 
   // Nothing else changes.
@@ -183,11 +194,13 @@ pub fn Ledger.assign(edit self, id: JobId, host: HostId, assignment: Assignment)
 
   if id >= @jobs.size { fail Refusal.unknown_job }
   if host >= @records.size { fail Refusal.unknown_host }
+  if @is_banned(host) { fail Refusal.banned }
   if @jobs[id].assignments.has(host) { fail Refusal.already_assigned }
   @jobs[id].assignments[host] = assignment
 }
 
-// Stores the result of an assignment, and judges it at once if the job has an answer.
+// Stores the result of an assignment, and judges it at once if the job has an answer. If it fails a
+// check, that's a strike against its owner.
 pub fn Ledger.upload(edit self, id: JobId, host: HostId, scores: Scores) {
   // An assignment's first upload is always taken, however late it is. Any other changes nothing.
   claim succeeds
@@ -217,6 +230,11 @@ pub fn Ledger.upload(edit self, id: JobId, host: HostId, scores: Scores) {
   has_failed = @project.checks.is_failed_by(id, scores)
   job.uploads[host] = Upload { scores, is_late: job.accepted is not none, has_failed }
   if job.verdict(host, @project.rules.tolerance) is some(verdict) { @records[host].add(verdict) }
+  if not has_failed { return }
+
+  owner = @project.owners[host]
+  @strikes.get_or_insert(owner, 0) += 1
+  if @strikes[owner] == @project.checks.strike_limit { @bans[owner] = Ban { job: id, host } }
 }
 
 // Fixes the first host's result as the job's answer, if these hosts are a quorum, and judges every
@@ -278,6 +296,8 @@ spec fn has_vote(ledger: Ledger, id: Int, host: Int) -> Bool {
   ledger.jobs.get(id) is some(job)
     and job.uploads.get(host) is some(upload)
     and not upload.has_failed
+    and ledger.project.owners.get(host) is some(owner)
+    and not ledger.bans.has(owner)
 }
 
 // The defaults are for a host that hasn't uploaded, which is in no quorum.

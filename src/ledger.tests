@@ -95,3 +95,22 @@ test "a failed result can't join a quorum, but is paid if it matches the answer"
   ledger.accept(0, [2, 3])
   expect ledger.jobs[0].accepted?.answer == [107] and credits(ledger) == [10, 0, 10, 10, 0]
 }
+
+test "an owner's hosts share their strikes, and a repeated upload adds none" {
+  var ledger = assigned_ledger(Checks { ..first_is_100, strike_limit: 2 })
+  ledger.upload(0, 0, [900])
+  expect ledger.upload(0, 0, [900]) fails :already_uploaded
+  ledger.upload(0, 2, [900])
+  expect ledger.bans.is_empty()
+  ledger.upload(0, 1, [])
+  expect ledger.bans.keys() == [0] and ledger.is_banned(0) and ledger.is_banned(1)
+}
+
+test "a banned owner gets no assignment, and no result of theirs joins a quorum" {
+  var ledger = assigned_ledger(Checks { ..first_is_100, strike_limit: 1 })
+  for host in [0, 2] { ledger.upload(1, host, [7]) }
+  ledger.upload(0, 0, [900])
+  ledger.upload(1, 1, [7])
+  expect ledger.accept(1, [2, each(0, 1)]) fails :cannot_vote
+  expect ledger.assign(1, 1, Assignment { deadline: 1m, reason: :too_few }) fails :banned
+}

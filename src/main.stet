@@ -3,6 +3,7 @@
 // Simulates a volunteer project, and prints the verdicts and the credit that each host earned.
 import cli
 import io
+import ./checks { StrikeLimit }
 import ./network { Percent }
 import ./quorum { QuorumSize, Rules }
 import ./report
@@ -34,6 +35,7 @@ data Options {
   tolerance: u32 = 5,         // how far apart matching scores may be
   noise: u32 = 2,             // how far an honest score may be from the true one
   check: u32 = 0,             // spot-check jobs 1, 1+N, 1+2N and so on, or none if N is 0
+  strikes: StrikeLimit = 3,   // how many failed checks get an owner banned
   loss: Percent = 10,         // percentage of messages that are lost
   duplicates: Percent = 10,   // percentage of the others that arrive twice
   host_crashes: Percent = 5,  // percentage of the times that a host crashes when given work
@@ -57,6 +59,7 @@ fn Options.scenario(self, roster: Roster) -> Scenario {
       validator_crashes: @crashes,
     },
     check_spacing: @check,
+    strike_limit: @strikes,
   }
 }
 
@@ -70,7 +73,7 @@ fn main() -> u8 {
   scenario = options.scenario(roster)
   io.with_stdout(add => {
     outcome = simulation.run(scenario, (now, event) => {
-      if options.trace and report.trace_line(roster.names, now, event) is some(line) { add(line) }
+      if options.trace and report.trace_line(roster, now, event) is some(line) { add(line) }
     })
 
     if options.trace { add("\n") }

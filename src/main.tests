@@ -81,11 +81,12 @@ test "an answer has as many scores as --scores says" with scenarios {
 }
 
 fn command_line(scenario: Scenario) -> Text {
-  Scenario { seed, rules, job_count, machines, noise, faults, check_spacing } = scenario
+  Scenario { seed, rules, job_count, machines, noise, faults, check_spacing, strike_limit } =
+    scenario
   hosts = machines.map(machine => "o{machine.owner}:{machine.behavior.name}").join(" ")
   "--seed {seed} --jobs {job_count} --noise {noise} --quorum {rules.quorum} "
     + "--tolerance {rules.tolerance} --scores {rules.score_count} "
-    + "--check {check_spacing} "
+    + "--check {check_spacing} --strikes {strike_limit} "
     + "--loss {faults.loss} --duplicates {faults.duplicates} "
     + "--host-crashes {faults.host_crashes} --crashes {faults.validator_crashes} {hosts}"
 }
@@ -110,6 +111,7 @@ test "a mistake in the command line exits with 2" with scenarios {
     ("--jobs 0", "--jobs"),
     ("--scores 0", "--scores"),
     ("--check -1", "--check"),
+    ("--check 1 --strikes 0", "--strikes"),
     ("--loss 101", "--loss"),
     ("--tolerance -1", "--tolerance"),
     ("ann", "write a host as OWNER:KIND"),

@@ -2,6 +2,7 @@
 import unicode
 import ./ledger { JobId, Ledger, Reason }
 import ./quorum { HostId }
+import ./roster { Roster }
 import ./scheduler
 import ./scores { matches }
 import ./simulation { Event, Outcome, Scenario }
@@ -91,7 +92,7 @@ fn credits(scenario: Scenario, names: [Text], ledger: Ledger) -> Text {
     rows.push([
       names[host],
       scenario.machines[host].behavior.name,
-      record.standing().name,
+      if ledger.is_banned(host) { "banned" } else { record.standing().name },
       "{record.valid}",
       "{record.invalid}",
       "{record.credit()}",
@@ -120,7 +121,12 @@ fn totals(scenario: Scenario, outcome: Outcome) -> Text {
 fn check_totals(ledger: Ledger) -> Text {
   checks = ledger.jobs.count(job => job.is_check)
   failed = ledger.jobs.sum(job => job.uploads.count((_, upload) => upload.has_failed))
-  "Checks:   on {checks} of the jobs, failed by {failed} of the results\n"
+
+  """
+    Checks:   on {checks} of the jobs, failed by {failed} of the results
+    Banned:   {ledger.bans.size} of the owners
+
+    """
 }
 
 // Returns none if the run left no work.
@@ -131,7 +137,8 @@ fn gave_up_line(left: WorkLeft) -> Text? {
 }
 
 // Returns none for a routine reply, which would crowd out the rest.
-pub fn trace_line(names: [Text], now: Duration, event: Event) -> Text? {
+pub fn trace_line(roster: Roster, now: Duration, event: Event) -> Text? {
+  names = roster.names
   description = match event {
     :saved(:assigned(id, host, assignment)) => {
       "job {id + 1} goes to {names[host]}, because {describe(assignment.reason)}"
@@ -141,6 +148,7 @@ pub fn trace_line(names: [Text], now: Duration, event: Event) -> Text? {
       "job {id + 1} is accepted from {hosts.map(host => names[host]).join(", ")}"
     }
     :failed_check(id, host) => "{names[host]} fails the check on job {id + 1}"
+    :banned(owner) => "{roster.owner_names[owner]} is banned"
     :repeated_upload(id, host) => "{names[host]} uploads job {id + 1} again, which is ignored"
     :replied(host, :not_yours(id)) => "{names[host]} uploads job {id + 1} unasked, which is refused"
     :replied(_, _) => return none

@@ -27,7 +27,8 @@ fn in_words(reason: Reason) -> Text {
 }
 
 fn jobs_given_up(audit: Auditor) -> Set<Int> {
-  Set.of(audit.owed().map(((job, _)) => job).filter(job => not audit.answers.has(job)))
+  owed = audit.owed().filter(((job, id)) => not audit.answers.has(job) and not audit.is_banned(id))
+  Set.of(owed.map(((job, _)) => job))
 }
 
 fn due_conclusion(audit: Auditor, job: Int) -> Text {
@@ -68,7 +69,14 @@ fn due_report(audit: Auditor, events: [Event], traffic: Traffic) -> List<Text> {
 
   lines.push("Host Kind Record Valid Invalid Credit")
   for id, machine in scenario.machines {
-    standing = if audit.is_poor(id) { "poor" } else { "good" }
+    standing = if audit.is_banned(id) {
+      "banned"
+    } else if audit.is_poor(id) {
+      "poor"
+    } else {
+      "good"
+    }
+
     record = audit.record(id)
     counts = "{record.valid} {record.invalid} {10 * record.valid}"
     lines.push("host{id} {machine.behavior.name} {standing} {counts}")
@@ -87,6 +95,12 @@ fn due_report(audit: Auditor, events: [Event], traffic: Traffic) -> List<Text> {
   if scenario.check_spacing > 0 {
     checks = scenario.job_count.ceil_div(scenario.check_spacing)
     lines.push("Checks: on {checks} of the jobs, failed by {audit.failed.size} of the results")
+    var banned = Set<Int>()
+    for id, machine in scenario.machines {
+      if audit.is_banned(id) { banned.add(machine.owner) }
+    }
+
+    lines.push("Banned: {banned.size} of the owners")
   }
 
   if not audit.owed().is_empty() {
@@ -173,6 +187,7 @@ test "the report says what happened in runs that have every kind of line about c
 
   for words in [
     "] (check)", "results (check)", "pending, failed", "invalid, failed", "late, failed",
+    "honest banned",
   ] {
     expect lines.any(line => line.contains(words))
   }
@@ -204,8 +219,36 @@ test "an answer is wrong once it's further from the truth than the tolerance and
   expect lines.has("Jobs: 4 accepted (2 wrong), 1 undecided")
 }
 
+test "a run gives up on a banned host's assignment, but not on its job" {
+  scenario = Scenario {
+    seed: 1,
+    rules: Rules { quorum: 2, tolerance: 5, score_count: 1 },
+    job_count: 2,
+    machines: [Machine { owner: 0, behavior: :cheat }, Machine { owner: 0, behavior: :honest }],
+    noise: 2,
+    faults: Faults {},
+    check_spacing: 2,
+    strike_limit: 1,
+  }
+
+  var ledger = Ledger.new(scenario.project())
+  for id in 0..2 {
+    ledger.assign(id, id, Assignment { deadline: 1m, reason: :too_few })
+  }
+
+  ledger.upload(0, 0, [])
+  lines = printed(scenario, Outcome { ledger, traffic: Traffic {}, tally: Tally {} })
+  expect lines.has("Job 2: undecided, because there are too few results")
+  expect lines.last() == "Gave up: on 0 of the jobs, and on 1 of the assignments"
+}
+
+test "a trace names a banned owner, and not a host" {
+  hosts = Roster.parse(["ann:honest", "ann:honest", "mal:cheat"])
+  expect trace_line(hosts, 9.5s, :banned(1)) == "    9.5s  mal is banned\n"
+}
+
 test "a trace names the host that crashed, and leaves out routine replies" {
-  names: List<Text> = ["ann-1", "bob-1"]
-  expect trace_line(names, 61.5s, :host_crashed(1)) == "   61.5s  bob-1 crashes\n"
-  expect trace_line(names, 0s, :replied(0, each(:work(0), :no_work, :received(0)))) is none
+  hosts = Roster.parse(["ann:honest", "bob:honest"])
+  expect trace_line(hosts, 61.5s, :host_crashed(1)) == "   61.5s  bob-1 crashes\n"
+  expect trace_line(hosts, 0s, :replied(0, each(:work(0), :no_work, :received(0)))) is none
 }

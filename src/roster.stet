@@ -3,8 +3,11 @@ import ./host { Behavior }
 import ./quorum { OwnerId }
 import ./simulation { Machine }
 
-// Both lists are indexed by host. A name is the owner's and a number, as in ann-2.
-pub data Roster { machines: List<Machine> = [], names: List<Text> = [] }
+pub data Roster {
+  machines: List<Machine> = [],  // by host
+  names: List<Text> = [],        // by host. Each is the owner's name and a number, as in ann-2.
+  owner_names: List<Text> = [],  // by owner
+}
 
 pub table Problem | message: LogLine {
   no_colon        | "write a host as OWNER:KIND, such as ann:honest"
@@ -27,6 +30,7 @@ pub fn Roster.parse(words: [Text]) -> Roster {
     roster.names.push("{name}-{machine_counts[name]}")
   }
 
+  roster.owner_names = owners.keys()
   roster
 }
 
@@ -38,6 +42,7 @@ fn is_owner_name(name: Str) -> Bool {
 test "hosts are numbered within their owner" {
   roster = Roster.parse(["ann:honest", "bob:slow", "ann:cheat"])
   expect roster.names == ["ann-1", "bob-1", "ann-2"]
+  expect roster.owner_names == ["ann", "bob"]
   expect roster.machines.map(machine => Int(machine.owner)) == [0, 1, 0]
   expect roster.machines[2].behavior == :cheat
 }

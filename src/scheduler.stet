@@ -23,14 +23,15 @@ fn expired_count(job: Job, now: Duration) -> Int {
 }
 
 // The hosts that a job waits for. Each is the first of its owner's to be asked, and still has time,
-// and the owner has uploaded nothing yet. Waiting for an owner's other machines would count that
-// owner twice, or let them hold the job for longer.
+// and the owner isn't banned and has uploaded nothing yet. Waiting for an owner's other machines
+// would count that owner twice, or let them hold the job for longer.
 fn awaited_hosts(ledger: Ledger, id: JobId, now: Duration) -> List<HostId> {
   job = ledger.jobs[id]
   owners = ledger.project.owners
   var awaited = List<HostId>()
   for at in expired_count(job, now)..job.assignments.size {
     host = job.assignments.key_at(at)
+    if ledger.is_banned(host) { continue }
     owner = owners[host]
     if job.uploads.any((uploader, _) => owners[uploader] == owner) { continue }
     if any earlier in 0..at { owners[job.assignments.key_at(earlier)] == owner } { continue }
@@ -48,14 +49,15 @@ pub fn needs_more(ledger: Ledger, id: JobId, agreed_votes: Int, now: Duration) -
   agreed_votes + hoped_for < ledger.project.rules.votes_needed()
 }
 
-// Says why a job needs more results, given that it does. Failed results are left out.
+// Says why a job needs more results, given that it does. Failed results are left out, and so are
+// banned owners' results and assignments.
 pub fn reason_to_ask(ledger: Ledger, id: JobId, now: Duration) -> Reason {
   job = ledger.jobs[id]
   rules = ledger.project.rules
   voters = job.uploads.count((host, _) => ledger.can_vote(id, host))
   counted_on = voters + awaited_hosts(ledger, id, now).size
   overdue = job.assignments.count((host, assignment) => {
-    now >= assignment.deadline and not job.uploads.has(host)
+    now >= assignment.deadline and not job.uploads.has(host) and not ledger.is_banned(host)
   })
 
   if counted_on + overdue < rules.quorum { return :too_few }

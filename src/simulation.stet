@@ -2,12 +2,12 @@
 // always gives the same run.
 import random { Rng }
 import ./agenda { Agenda }
-import ./checks { Checks }
+import ./checks { Checks, StrikeLimit }
 import ./disk { Disk }
 import ./folding { Folding }
 import ./host { Behavior, Host }
 import ./journal
-import ./ledger { JobId, Ledger, Project }
+import ./ledger { Ban, JobId, Ledger, Project }
 import ./network { Network, Percent, Traffic }
 import ./protocol { Reply, Request }
 import ./quorum { HostId, OwnerId, Rules }
@@ -39,6 +39,7 @@ pub data Scenario {
   noise: u32,
   faults: Faults,
   check_spacing: Size = 0,  // The first job of every so many is a check. With 0, none is.
+  strike_limit: StrikeLimit = 3,
 }
 
 pub fn Scenario.project(self) -> Project {
@@ -52,7 +53,7 @@ fn Scenario.checks(self) -> Checks {
     if id % @check_spacing == 0 { @folding().true_scores(id) } else { none }
   })
 
-  Checks { truths, margin: @margin() }
+  Checks { truths, margin: @margin(), strike_limit: @strike_limit }
 }
 
 // No honest result could match scores that are further than this from the truth.
@@ -65,6 +66,7 @@ pub fn Scenario.folding(self) -> Folding {
 pub type Event =
   | saved(Entry)  // The entry is on disk, where no crash can undo it.
   | failed_check(JobId, HostId)
+  | banned(OwnerId)
   | replied(HostId, Reply)
   | repeated_upload(JobId, HostId)
   | validator_crashed
@@ -311,10 +313,14 @@ fn World.note_saved_entries(edit self, end: Size) {
   }
 }
 
-// What came of checking a stored result. It follows from the upload's entry and has none of its
-// own, so no crash can part the two.
+// What came of checking a stored result. A failure and a ban follow from the upload's entry and
+// have none of their own, so no crash can part them from it.
 fn check_events(ledger: Ledger, job_id: JobId, id: HostId) -> List<Event> {
-  if ledger.jobs[job_id].uploads[id].has_failed { [:failed_check(job_id, id)] } else { [] }
+  if not ledger.jobs[job_id].uploads[id].has_failed { return [] }
+  var events: List<Event> = [:failed_check(job_id, id)]
+  owner = ledger.project.owners[id]
+  if ledger.bans.get(owner) == Ban { job: job_id, host: id } { events.push(:banned(owner)) }
+  events
 }
 
 // Spreads the crashes over the uploads that a run needs. Each strikes where it can do most harm:

@@ -141,6 +141,7 @@ fn check_rules(scenario: Scenario) {
   outcome = run(scenario, (now, event) => auditor.observe(now, event))
   auditor.check_end(outcome.ledger)
   auditor.check_truth()
+  auditor.check_bans(outcome.ledger)
 }
 
 test "every rule holds for any mix of hosts and faults" (seed: u64) {
@@ -149,4 +150,16 @@ test "every rule holds for any mix of hosts and faults" (seed: u64) {
 
 test "every rule holds with checks on" (seed: u64) {
   check_rules(with_checks(random_scenario(seed)))
+}
+
+// With no tolerance, nearly every result is invalid, and many are as far out as they may be.
+test "honest and slow owners are never banned, however strict the checks are" (seed: u64) {
+  outcome = outcome_of(Scenario {
+    ..scenario_of(seed, [(0, :honest), (0, :slow), (1, :honest), (2, :slow)]),
+    rules: Rules { quorum: 2, tolerance: 0, score_count: 3 },
+    check_spacing: 1,
+    strike_limit: 1,
+  })
+
+  expect outcome.ledger.bans.is_empty() and outcome.ledger.jobs.all(job => job.uploads.size >= 2)
 }

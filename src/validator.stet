@@ -167,6 +167,7 @@ fn Validator.find_work(edit self, now: Duration, host: HostId) -> Reply {
 
   // The host has crashed, or the last reply was lost.
   if @hosts[host].unfinished is some(id) { return :work(id) }
+  if @ledger.is_banned(host) { return :no_work }
 
   owner = @ledger.project.owners[host]
   for id in @hosts[host].first_open..@ledger.jobs.size {
@@ -216,9 +217,17 @@ fn Validator.decide(edit self, take entry: Entry) {
   claim adds_only_its_result(old @ledger, @ledger, entry)
 
   standings = @hosts_judged_by(entry).map(host => (host, @ledger.records[host].standing()))
+  ban_count = @ledger.bans.size
   apply(edit @ledger, entry) catch refusal { panic("the ledger refused a decision: {refusal}") }
   note_unfinished(edit @hosts, entry)
   @new_entries.push(entry)
+
+  // A ban takes an owner's results out of every open job.
+  if @ledger.bans.size > ban_count {
+    for id, job in @ledger.jobs {
+      if job.accepted is none and not job.uploads.is_empty() { @to_review.push_back(id) }
+    }
+  }
 
   // When a host's standing changes, so does the weight of its results for other jobs.
   for (host, before) in standings {

@@ -1,5 +1,6 @@
 import random
 import ./auditor { Auditor, random_scenario, with_checks }
+import ./checks { Checks }
 import ./quorum { Rules }
 import ./simulation { Scenario }
 
@@ -108,6 +109,43 @@ test "entries that break the rules aren't replayed" {
   expect Validator.recover(project_of(1), [:uploaded(0, 0, [1])]) fails :not_assigned
 }
 
+// One job is a check, whose true score is 100, and one failure gets an owner banned.
+fn project_checking(id: JobId, job_count: Size) -> Project {
+  var truths: List<Scores?> = List.filled(job_count, none)
+  truths[id] = [100]
+  Project { ..project_of(job_count), checks: Checks { truths, margin: 7, strike_limit: 1 } }
+}
+
+test "a banned owner's host finishes what it holds, but no job waits for it" {
+  var validator = Validator.recover(project_checking(0, 2), [])
+  for host in [0, 2] { expect validator.handle(0s, host, :want_work) == :work(0) }
+  validator.work(3, 1, 7)
+  expect validator.handle(1m, 1, :want_work) == :work(0)
+  expect validator.handle(1m, 0, :upload(0, [900])) == :received(0)
+  if each(false, true) {
+    validator = Validator.recover(project_checking(0, 2), validator.take_entries())
+  }
+
+  expect validator.handle(1m, 0, :want_work) == :no_work
+  validator.work(1, 0, 100, now: 1m)
+  expect validator.handle(1m, 1, :want_work) == :no_work
+  validator.work(3, 0, 100, now: 1m)
+  expect validator.answer(0) is none
+  validator.work(4, 0, 100, now: 1m)
+  expect validator.credits() == [0, 10, 0, 10, 10]
+}
+
+test "a ban takes the owner's earlier result out of an open job" {
+  var validator = Validator.recover(project_checking(1, 2), [])
+  validator.work(0, 0, 7)
+  expect validator.handle(0s, 2, :want_work) == :work(0)
+  validator.work(0, 1, 900)
+  expect validator.handle(0s, 3, :want_work) == :work(0)
+  expect validator.ledger.jobs[0].assignments[3].reason == :too_few
+  expect validator.handle(0s, 2, :upload(0, [7])) == :received(0)
+  expect validator.answer(0) is none
+}
+
 fn Validator.check_agreed_votes(self) {
   for id, job in @ledger.jobs {
     group = search.strongest_group(@ledger.project.rules, scheduler.ballots(@ledger, id))
@@ -193,6 +231,7 @@ fn check_replies(scenario: Scenario) {
       entries.push(entry)
     }
 
+    validator.check_agreed_votes()
     if rng.below(20) == 0 {
       auditor.check_ledger(validator.ledger)
       validator = Validator.recover(scenario.project(), entries)
