@@ -37,10 +37,15 @@ pub fn Auditor.is_untrue(self, job: Int, scores: [Int]) -> Bool {
   not within(scores, truth, @scenario.rules.tolerance + @scenario.noise)
 }
 
-pub fn Auditor.record(self, id: Int) -> Record {
+pub fn Auditor.is_suspect(self, job: Int) -> Bool {
+  not @is_check(job) and @in_quorum.any(key => key.0 == job and @is_banned(key.1))
+}
+
+pub fn Auditor.record(self, id: Int, with_suspect: Bool = true) -> Record {
   var counted = Record {}
   for job, answer in @answers {
     scores = @results.get((job, id)) else continue
+    if not with_suspect and @is_suspect(job) { continue }
     if within(scores, answer, @scenario.rules.tolerance) {
       counted.valid += 1
     } else {
@@ -52,7 +57,7 @@ pub fn Auditor.record(self, id: Int) -> Record {
 }
 
 pub fn Auditor.is_poor(self, id: Int) -> Bool {
-  Record { valid, invalid } = @record(id)
+  Record { valid, invalid } = @record(id, with_suspect: false)
   5 * invalid > valid + invalid
 }
 
@@ -271,6 +276,7 @@ pub fn Auditor.check_ledger(self, ledger: Ledger) {
   expect @due_next.is_empty()
   for id in 0..@scenario.machines.size {
     expect ledger.records[id] == @record(id) and ledger.is_banned(id) == @is_banned(id)
+    expect (ledger.standing(id) == :poor) == @is_poor(id)
   }
 
   for job in 0..@scenario.job_count {

@@ -2,7 +2,7 @@
 // accepted, each host's record, and who is banned. Only this module can change it, so the rules
 // here hold whatever the rest of the program does.
 import ./checks { Checks }
-import ./quorum { Ballot, HostId, OwnerId, Rules, form_quorum }
+import ./quorum { Ballot, HostId, OwnerId, Rules, Standing, form_quorum }
 import ./record { Record, Verdict }
 import ./scores { Scores, Tolerance, are_close, matches }
 
@@ -54,6 +54,7 @@ pub type Ledger {
   pub readonly project: Project,
   pub readonly jobs: List<Job>,
   pub readonly records: List<Record>,
+  set_aside: List<Record>,              // the part of each record that's from suspect answers
   strikes: Map<OwnerId, Size> = Map(),  // how many of each owner's results have failed
   pub readonly bans: Map<OwnerId, Ban> = Map(),
 }
@@ -149,6 +150,20 @@ pub fn Job.verdict(self, host: HostId, tolerance: Tolerance) -> Verdict? {
   if matches(upload.scores, accepted.answer, tolerance) { :valid } else { :invalid }
 }
 
+// Whether the job's answer was taken on the owner's word. A check's is known to be right.
+fn Job.rests_on(self, owner: OwnerId) -> Bool {
+  not @is_check
+    and @accepted is some(accepted)
+    and accepted.quorum.any(ballot => ballot.owner == owner)
+}
+
+// Whether it was taken on the word of any owner who is now banned.
+pub fn Job.is_suspect(self, bans: Map<OwnerId, Ban>) -> Bool {
+  not @is_check
+    and @accepted is some(accepted)
+    and accepted.quorum.any(ballot => bans.has(ballot.owner))
+}
+
 pub fn Ledger.new(project: Project) -> Ledger {
   claim result.project == project
   claim every job in result.jobs { job.assignments.is_empty() and job.accepted is none }
@@ -157,10 +172,16 @@ pub fn Ledger.new(project: Project) -> Ledger {
     project,
     jobs: List.filled_by(project.job_count, id => Job { is_check: project.checks.has(id) }),
     records: List.filled(project.owners.size, Record {}),
+    set_aside: List.filled(project.owners.size, Record {}),
   }
 }
 
 pub fn Ledger.is_banned(self, host: HostId) -> Bool { @bans.has(@project.owners[host]) }
+
+// Verdicts on suspect answers earn credit, but have no bearing on a host's standing.
+pub fn Ledger.standing(self, host: HostId) -> Standing {
+  @records[host].without(@set_aside[host]).standing()
+}
 
 // Whether the host has a result for the job that may join a quorum.
 pub fn Ledger.can_vote(self, id: JobId, host: HostId) -> Bool {
@@ -171,7 +192,7 @@ pub fn Ledger.can_vote(self, id: JobId, host: HostId) -> Bool {
 pub fn Ledger.ballot(self, id: JobId, host: HostId) -> Ballot? {
   if not @can_vote(id, host) { return none }
   upload = @jobs[id].uploads[host]
-  standing = @records[host].standing()
+  standing = @standing(host)
   Ballot { host, owner: @project.owners[host], standing, scores: upload.scores }
 }
 
@@ -229,12 +250,19 @@ pub fn Ledger.upload(edit self, id: JobId, host: HostId, scores: Scores) {
   if job.uploads.has(host) { fail Refusal.already_uploaded }
   has_failed = @project.checks.is_failed_by(id, scores)
   job.uploads[host] = Upload { scores, is_late: job.accepted is not none, has_failed }
-  if job.verdict(host, @project.rules.tolerance) is some(verdict) { @records[host].add(verdict) }
+  if job.verdict(host, @project.rules.tolerance) is some(verdict) {
+    @records[host].add(verdict)
+    if job.is_suspect(@bans) { @set_aside[host].add(verdict) }
+  }
+
   if not has_failed { return }
 
   owner = @project.owners[host]
   @strikes.get_or_insert(owner, 0) += 1
-  if @strikes[owner] == @project.checks.strike_limit { @bans[owner] = Ban { job: id, host } }
+  if @strikes[owner] == @project.checks.strike_limit {
+    set_aside_verdicts(edit @set_aside, @jobs, @bans, owner, @project.rules.tolerance)
+    @bans[owner] = Ban { job: id, host }
+  }
 }
 
 // Fixes the first host's result as the job's answer, if these hosts are a quorum, and judges every
@@ -253,9 +281,8 @@ pub fn Ledger.accept(edit self, id: JobId, hosts: [HostId]) {
 
   // The hosts are weighed by the records that they had just before.
   claim if succeeds {
-    @jobs[id].accepted is some(accepted) and every ballot in accepted.quorum {
-      ballot.standing == (old @records)[ballot.host].standing()
-    }
+    @jobs[id].accepted is some(accepted)
+      and every ballot in accepted.quorum { ballot.standing == (old self).standing(ballot.host) }
   }
 
   // No other job is settled, and no assignment or upload is added.
@@ -303,10 +330,13 @@ spec fn has_vote(ledger: Ledger, id: Int, host: Int) -> Bool {
 // The defaults are for a host that hasn't uploaded, which is in no quorum.
 spec fn ballot_of(ledger: Ledger, id: Int, host: HostId) -> Ballot {
   record = ledger.records.get(host) else Record {}
+  aside = ledger.set_aside.get(host) else Record {}
+  valid = record.valid - aside.valid
+  invalid = record.invalid - aside.invalid
   Ballot {
     host,
     owner: ledger.project.owners.get(host) else 0,
-    standing: if 5 * record.invalid > record.valid + record.invalid { :poor } else { :good },
+    standing: if 5 * invalid > valid + invalid { :poor } else { :good },
     scores: (ledger.jobs.get(id) else Job {}).uploads.get(host)?.scores else [],
   }
 }
@@ -332,5 +362,20 @@ fn add_verdicts(edit records: List<Record>, job: Job, tolerance: Tolerance) {
     }
 
     if job.verdict(host, tolerance) is some(verdict) { records[host].add(verdict) }
+  }
+}
+
+// Adds the verdicts on each answer that becomes suspect when `owner` joins those who are banned.
+fn set_aside_verdicts(
+  edit set_aside: List<Record>,
+  jobs: [Job],
+  bans: Map<OwnerId, Ban>,
+  owner: OwnerId,
+  tolerance: Tolerance,
+) {
+  for job in jobs {
+    if job.rests_on(owner) and not job.is_suspect(bans) {
+      add_verdicts(edit set_aside, job, tolerance)
+    }
   }
 }

@@ -114,3 +114,31 @@ test "a banned owner gets no assignment, and no result of theirs joins a quorum"
   expect ledger.accept(1, [2, each(0, 1)]) fails :cannot_vote
   expect ledger.assign(1, 1, Assignment { deadline: 1m, reason: :too_few }) fails :banned
 }
+
+// Host 4 is outvoted on job 1, and then both owners in its quorum are banned.
+test "a suspect answer's verdicts, earlier and later, stay on record but don't affect standing" {
+  var ledger = assigned_ledger(Checks { ..first_is_100, strike_limit: 1 })
+  ledger.upload(1, 4, [7])
+  for host in [0, 2] { ledger.upload(1, host, [900]) }
+  ledger.accept(1, [0, 2])
+  expect ledger.standing(4) == :poor and not ledger.jobs[1].is_suspect(ledger.bans)
+
+  for host in [1, 2] {
+    ledger.upload(0, host, [900])
+    expect ledger.standing(4) == :good and ledger.jobs[1].is_suspect(ledger.bans)
+  }
+
+  ledger.upload(1, 3, [7])
+  expect ledger.standing(3) == :good
+    and ledger.records[3..] == [Record { invalid: 1 }, Record { invalid: 1 }]
+  expect ledger.jobs[1].accepted?.answer == [900] and credits(ledger) == [10, 0, 10, 0, 0]
+}
+
+test "a check's answer is never suspect" {
+  var ledger = assigned_ledger(Checks { ..first_is_100, strike_limit: 1 })
+  for host in [0, 2] { ledger.upload(0, host, [100]) }
+  ledger.accept(0, [0, 2])
+  ledger.upload(0, 1, [900])
+  expect ledger.is_banned(0) and not ledger.jobs[0].is_suspect(ledger.bans)
+  expect ledger.standing(1) == :poor
+}

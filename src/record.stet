@@ -15,6 +15,11 @@ pub fn Record.add(edit self, verdict: Verdict) {
   }
 }
 
+// The record that's left when some of its verdicts are set aside.
+pub fn Record.without(self, some_verdicts: Record) -> Record {
+  Record { valid: @valid - some_verdicts.valid, invalid: @invalid - some_verdicts.invalid }
+}
+
 // A record is poor while more than one in five of its results are invalid. A new host's is good.
 pub fn Record.standing(self) -> Standing {
   claim (result == :poor) == (5 * @invalid > @valid + @invalid)

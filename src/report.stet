@@ -33,7 +33,7 @@ pub fn write<E>(scenario: Scenario, names: [Text], outcome: Outcome, add: fn([u8
   add(credits(scenario, names, outcome.ledger))
   add("\n")
   add(totals(scenario, outcome))
-  if scenario.check_spacing > 0 { add(check_totals(outcome.ledger)) }
+  if scenario.check_spacing > 0 { add(check_totals(scenario, outcome.ledger)) }
   if gave_up_line(left) is some(line) { add(line) }
 }
 
@@ -49,7 +49,8 @@ fn conclusion(scenario: Scenario, ledger: Ledger, left: WorkLeft, id: JobId) -> 
 }
 
 fn label(ledger: Ledger, id: JobId) -> Str {
-  if ledger.jobs[id].is_check { " (check)" } else { "" }
+  job = ledger.jobs[id]
+  if job.is_check { " (check)" } else if job.is_suspect(ledger.bans) { " (suspect)" } else { "" }
 }
 
 // Whether the job has an answer that no honest result could match. Only a simulation can know this.
@@ -92,7 +93,7 @@ fn credits(scenario: Scenario, names: [Text], ledger: Ledger) -> Text {
     rows.push([
       names[host],
       scenario.machines[host].behavior.name,
-      if ledger.is_banned(host) { "banned" } else { record.standing().name },
+      if ledger.is_banned(host) { "banned" } else { ledger.standing(host).name },
       "{record.valid}",
       "{record.invalid}",
       "{record.credit()}",
@@ -118,13 +119,20 @@ fn totals(scenario: Scenario, outcome: Outcome) -> Text {
     """
 }
 
-fn check_totals(ledger: Ledger) -> Text {
+fn check_totals(scenario: Scenario, ledger: Ledger) -> Text {
   checks = ledger.jobs.count(job => job.is_check)
   failed = ledger.jobs.sum(job => job.uploads.count((_, upload) => upload.has_failed))
+  var suspect = 0, wrong = 0
+  for id, job in ledger.jobs {
+    if not job.is_suspect(ledger.bans) { continue }
+    suspect += 1
+    wrong += Int(is_wrong(scenario, ledger, id))
+  }
 
   """
     Checks:   on {checks} of the jobs, failed by {failed} of the results
     Banned:   {ledger.bans.size} of the owners
+    Suspect:  {suspect} of the answers ({wrong} wrong)
 
     """
 }

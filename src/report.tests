@@ -56,7 +56,14 @@ fn due_report(audit: Auditor, events: [Event], traffic: Traffic) -> List<Text> {
   scenario = audit.scenario
   var lines = List<Text>()
   for job in 0..scenario.job_count {
-    mark = if audit.is_check(job) { " (check)" } else { "" }
+    mark = if audit.is_check(job) {
+      " (check)"
+    } else if audit.is_suspect(job) {
+      " (suspect)"
+    } else {
+      ""
+    }
+
     lines.push("Job {job + 1}: {due_conclusion(audit, job)}{mark}")
     for id in audit.asked(job) {
       reason = audit.assigned[(job, id)].reason
@@ -101,6 +108,9 @@ fn due_report(audit: Auditor, events: [Event], traffic: Traffic) -> List<Text> {
     }
 
     lines.push("Banned: {banned.size} of the owners")
+    suspect = audit.answers.keys().filter(job => audit.is_suspect(job))
+    untrue = suspect.count(job => audit.is_untrue(job, audit.answers[job]))
+    lines.push("Suspect: {suspect.size} of the answers ({untrue} wrong)")
   }
 
   if not audit.owed().is_empty() {
@@ -187,7 +197,7 @@ test "the report says what happened in runs that have every kind of line about c
 
   for words in [
     "] (check)", "results (check)", "pending, failed", "invalid, failed", "late, failed",
-    "honest banned",
+    "honest banned", "] (suspect)",
   ] {
     expect lines.any(line => line.contains(words))
   }

@@ -45,7 +45,7 @@ fn awaited_hosts(ledger: Ledger, id: JobId, now: Duration) -> List<HostId> {
 // agreed. `agreed_votes` are those of the strongest group among its results so far.
 pub fn needs_more(ledger: Ledger, id: JobId, agreed_votes: Int, now: Duration) -> Bool {
   awaited = awaited_hosts(ledger, id, now)
-  hoped_for = awaited.sum(host => ledger.records[host].standing().votes)
+  hoped_for = awaited.sum(host => ledger.standing(host).votes)
   agreed_votes + hoped_for < ledger.project.rules.votes_needed()
 }
 

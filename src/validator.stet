@@ -216,13 +216,13 @@ fn Validator.decide(edit self, take entry: Entry) {
   claim is_applied(@ledger, entry) and @old_entries == old @old_entries
   claim adds_only_its_result(old @ledger, @ledger, entry)
 
-  standings = @hosts_judged_by(entry).map(host => (host, @ledger.records[host].standing()))
+  standings = @hosts_judged_by(entry).map(host => (host, @ledger.standing(host)))
   ban_count = @ledger.bans.size
   apply(edit @ledger, entry) catch refusal { panic("the ledger refused a decision: {refusal}") }
   note_unfinished(edit @hosts, entry)
   @new_entries.push(entry)
 
-  // A ban takes an owner's results out of every open job.
+  // A ban takes an owner's results out of every open job, and can change anyone's standing.
   if @ledger.bans.size > ban_count {
     for id, job in @ledger.jobs {
       if job.accepted is none and not job.uploads.is_empty() { @to_review.push_back(id) }
@@ -231,7 +231,7 @@ fn Validator.decide(edit self, take entry: Entry) {
 
   // When a host's standing changes, so does the weight of its results for other jobs.
   for (host, before) in standings {
-    if @ledger.records[host].standing() == before { continue }
+    if @ledger.standing(host) == before { continue }
     for id, job in @ledger.jobs {
       if job.accepted is none and job.uploads.has(host) { @to_review.push_back(id) }
     }

@@ -146,6 +146,21 @@ test "a ban takes the owner's earlier result out of an open job" {
   expect validator.answer(0) is none
 }
 
+test "a job that waited on an outvoted host is accepted with the ban, wherever a crash comes" {
+  project = project_checking(2, 3)
+  var validator = Validator.recover(project, [])
+  validator.work(3, 0, 7)
+  for host in [0, 2] { validator.work(host, 0, 900) }
+  for host in [3, 4] { validator.work(host, 1, 7) }
+  expect validator.handle(0s, 2, :want_work) == :work(1)
+  validator.work(0, 2, 900)
+  var entries = validator.take_entries()
+  expect entries.last_items(2) == [:uploaded(2, 0, [900]), :accepted(1, [3, 4])]
+
+  _ = entries.pop()
+  expect Validator.recover(project, entries).ledger == validator.ledger
+}
+
 fn Validator.check_agreed_votes(self) {
   for id, job in @ledger.jobs {
     group = search.strongest_group(@ledger.project.rules, scheduler.ballots(@ledger, id))
