@@ -22,30 +22,28 @@ fn expired_count(job: Job, now: Duration) -> Int {
   count
 }
 
-// The hosts that a job waits for. Each is the first of its owner's to be asked, and still has time,
-// and the owner isn't banned and has uploaded nothing yet. Waiting for an owner's other machines
-// would count that owner twice, or let them hold the job for longer.
-fn awaited_hosts(ledger: Ledger, id: JobId, now: Duration) -> List<HostId> {
+// Adds up a number for each host that a job waits for. Each is the first of its owner's to be
+// asked, and still has time, and the owner isn't banned and has uploaded nothing yet. Waiting for
+// an owner's other machines would count that owner twice, or let them hold the job for longer.
+fn sum_awaited(ledger: Ledger, id: JobId, now: Duration, worth: fn(HostId) -> Int) -> Int {
   job = ledger.jobs[id]
   owners = ledger.project.owners
-  var awaited = List<HostId>()
+  var total = 0
   for at in expired_count(job, now)..job.assignments.size {
     host = job.assignments.key_at(at)
-    if ledger.is_banned(host) { continue }
     owner = owners[host]
     if job.uploads.any((uploader, _) => owners[uploader] == owner) { continue }
     if any earlier in 0..at { owners[job.assignments.key_at(earlier)] == owner } { continue }
-    awaited.push(host)
+    if not ledger.is_banned(host) { total += worth(host) }
   }
 
-  awaited
+  total
 }
 
 // Whether a job that has no answer would lack a quorum even if every result that it waits for
 // agreed. `agreed_votes` are those of the strongest group among its results so far.
 pub fn needs_more(ledger: Ledger, id: JobId, agreed_votes: Int, now: Duration) -> Bool {
-  awaited = awaited_hosts(ledger, id, now)
-  hoped_for = awaited.sum(host => ledger.standing(host).votes)
+  hoped_for = sum_awaited(ledger, id, now, host => ledger.standing(host).votes)
   agreed_votes + hoped_for < ledger.project.rules.votes_needed()
 }
 
@@ -55,7 +53,7 @@ pub fn reason_to_ask(ledger: Ledger, id: JobId, now: Duration) -> Reason {
   job = ledger.jobs[id]
   rules = ledger.project.rules
   voters = job.uploads.count((host, _) => ledger.can_vote(id, host))
-  counted_on = voters + awaited_hosts(ledger, id, now).size
+  counted_on = voters + sum_awaited(ledger, id, now, _ => 1)
   overdue = job.assignments.count((host, assignment) => {
     now >= assignment.deadline and not job.uploads.has(host) and not ledger.is_banned(host)
   })
