@@ -57,6 +57,7 @@ pub type Ledger {
   set_aside: List<Record>,              // the part of each record that's from suspect answers
   strikes: Map<OwnerId, Size> = Map(),  // how many of each owner's results have failed
   pub readonly bans: Map<OwnerId, Ban> = Map(),
+  answers_end: Size = 0,  // No job from here on has an answer, so a ban needn't look at them.
 }
   claim @jobs.size == @project.job_count and @records.size == @project.owners.size
 
@@ -260,7 +261,13 @@ pub fn Ledger.upload(edit self, id: JobId, host: HostId, scores: Scores) {
   owner = @project.owners[host]
   @strikes.get_or_insert(owner, 0) += 1
   if @strikes[owner] == @project.checks.strike_limit {
-    set_aside_verdicts(edit @set_aside, @jobs, @bans, owner, @project.rules.tolerance)
+    set_aside_verdicts(
+      edit @set_aside,
+      @jobs[..@answers_end],
+      @bans,
+      owner,
+      @project.rules.tolerance,
+    )
     @bans[owner] = Ban { job: id, host }
   }
 }
@@ -310,6 +317,7 @@ pub fn Ledger.accept(edit self, id: JobId, hosts: [HostId]) {
   if not @project.rules.is_quorum(quorum) { fail Refusal.no_quorum }
 
   @jobs[id].accepted = Acceptance { answer: quorum[0].scores, quorum }
+  @answers_end = max(@answers_end, id + 1)
   add_verdicts(edit @records, @jobs[id], @project.rules.tolerance)
 }
 

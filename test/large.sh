@@ -22,3 +22,19 @@ many_hosts() {
 
 check_run 100000 --crashes 10
 check_run 20000 --quorum 3 $(many_hosts)
+check_run 100000 --crashes 10 --check 10
+check_run 20000 --quorum 3 --check 1 $(many_hosts)
+
+# Takes how many honest owners there are and how many colluders, and then options. Every colluder
+# has to be banned, and every wrong answer has to be suspect.
+check_bans() {
+  honest=$1 colluders=$2
+  shift 2
+  "$PROGRAM" "$@" $(seq -f 'a%g:honest' "$honest") $(seq -f 'm%g:colluder' "$colluders") > out
+  grep -qF "Banned:   $colluders of the owners" out && grep -qF ' 0 undecided' out &&
+    ! grep 'but the truth' out | grep -qv '(suspect)$' || { tail -8 out; exit 1; }
+}
+
+check_bans 70 30 --jobs 10000 --check 10
+grep -qF '10000 accepted (53 wrong)' out || { echo "README.md has other totals:"; tail -7 out; exit 1; }
+check_bans 300 700 --jobs 50000 --check 10 --crashes 20
