@@ -1,5 +1,5 @@
 // Spot checks: jobs whose true scores the validator knows, so that it can catch a false result.
-import ./scores { Scores, Tolerance, matches }
+import ./scores { Scores, Tolerance, are_close, matches }
 
 pub type StrikeLimit = u32 where it >= 1
 
@@ -11,8 +11,15 @@ pub data Checks {
 
 pub fn Checks.has(self, id: Size) -> Bool { id < @truths.size and @truths[id] is not none }
 
+// Whether the job is a check, and the scores are too far from its truth, or too few or too many.
+pub spec fn Checks.refute(self, id: Int, scores: [Int]) -> Bool {
+  0 <= id < @truths.size and @truths[id] is some(truth) and not are_close(scores, truth, @margin)
+}
+
 // A result can only fail if its job is a check.
 pub fn Checks.is_failed_by(self, id: Size, scores: [Int]) -> Bool {
+  claim result == @refute(id, scores)
+
   id < @truths.size and @truths[id] is some(truth) and not matches(scores, truth, @margin)
 }
 

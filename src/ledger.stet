@@ -73,6 +73,20 @@ pub type Ledger {
       and record.invalid == @jobs.count(job => is_invalid(job, host, @project.rules.tolerance))
   }
 
+  // A job is marked exactly when it's a check, and a result exactly when it fails one.
+  claim every id, job in @jobs { is_marked(job, id, @project.checks) }
+
+  // No check is ever accepted with a wrong answer.
+  claim every id, job in @jobs {
+    if job.accepted is some(accepted) { not @project.checks.refute(id, accepted.answer) }
+  }
+
+  // An owner is banned exactly when enough of their hosts' assignments have failed results.
+  claim every owner: OwnerId {
+    (@strikes.get(owner) else 0) == @jobs.sum(job => failures(job, @project.owners, owner))
+      and @bans.has(owner) == ((@strikes.get(owner) else 0) >= @project.checks.strike_limit)
+  }
+
   // No assignment, upload or accepted answer is ever changed or dropped.
   claim every method { @keeps(old self) }
 
@@ -95,6 +109,18 @@ pub proof fn credit_is_kept(earlier: Ledger, later: Ledger, host: HostId) {
   claim later.records[host].credit() >= earlier.records[host].credit()
 }
 
+// Nothing but a false result of their own can get an owner banned.
+pub proof fn the_truthful_are_never_banned(ledger: Ledger, owner: OwnerId) {
+  require every id, job in ledger.jobs {
+    every host, upload in job.uploads {
+      ledger.project.owners.get(host) != owner
+        or not ledger.project.checks.refute(id, upload.scores)
+    }
+  }
+
+  claim not ledger.bans.has(owner)
+}
+
 pub proof fn keeping_is_transitive(first: Ledger, second: Ledger, third: Ledger) {
   about second.keeps(first), third.keeps(second)
   claim if second.keeps(first) and third.keeps(second) { third.keeps(first) }
@@ -105,8 +131,17 @@ spec fn is_accounted_for(job: Job, host_count: Int) -> Bool {
     and every host, _ in job.uploads { job.assignments.has(host) }
 }
 
+spec fn is_marked(job: Job, id: Int, checks: Checks) -> Bool {
+  job.is_check == (0 <= id < checks.truths.size and checks.truths[id] is not none)
+    and every _, upload in job.uploads { upload.has_failed == checks.refute(id, upload.scores) }
+}
+
+spec fn failures(job: Job, owners: [OwnerId], owner: OwnerId) -> Int {
+  job.uploads.count((host, upload) => upload.has_failed and owners.get(host) == owner)
+}
+
 // The answer is one of the quorum's results, and each of its ballots has what the host really
-// uploaded, and the host's real owner.
+// uploaded, and the host's real owner. None of them failed a check.
 spec fn is_backed(job: Job, project: Project) -> Bool {
   accepted = job.accepted else return true
   form_quorum(accepted.quorum, project.rules)
@@ -116,6 +151,7 @@ spec fn is_backed(job: Job, project: Project) -> Bool {
       project.owners.get(ballot.host) == ballot.owner
         and job.uploads.get(ballot.host) is some(upload)
         and upload.scores == ballot.scores
+        and not upload.has_failed
     }
 }
 

@@ -48,6 +48,15 @@ pub fn Scenario.project(self) -> Project {
 }
 
 fn Scenario.checks(self) -> Checks {
+  claim every id in 0..@job_count {
+    result.has(id) == (@check_spacing > 0 and id % @check_spacing == 0)
+      and if result.has(id) { result.truths[id] == @folding().true_scores(id) }
+  }
+
+  claim if @check_spacing > 0 {
+    result.margin == @rules.tolerance + @noise and result.strike_limit == @strike_limit
+  }
+
   if @check_spacing == 0 { return Checks {} }
   truths: List<Scores?> = List.filled_by(@job_count, id => {
     if id % @check_spacing == 0 { @folding().true_scores(id) } else { none }
