@@ -87,14 +87,34 @@ pub type Ledger {
       and @bans.has(owner) == ((@strikes.get(owner) else 0) >= @project.checks.strike_limit)
   }
 
-  // No assignment, upload or accepted answer is ever changed or dropped.
+  // No assignment, upload or accepted answer is ever changed or dropped, and every ban is upheld.
   claim every method { @keeps(old self) }
 
-// Whether this ledger has every assignment, upload and accepted answer that the earlier one had.
+// Whether this ledger has every assignment, upload and accepted answer that the earlier one had,
+// and has upheld each of its bans ever since.
 pub spec fn Ledger.keeps(self, earlier: Ledger) -> Bool {
   @project == earlier.project
     and @jobs.size == earlier.jobs.size
     and every id, job in earlier.jobs { is_kept(job, @jobs[id]) }
+    and @upholds_bans(earlier)
+}
+
+// Whoever was banned still is, has had no new assignment, and is in no new quorum.
+spec fn Ledger.upholds_bans(self, earlier: Ledger) -> Bool {
+  opaque
+
+  (every owner, _ in earlier.bans { @bans.has(owner) }) and every id, job in earlier.jobs {
+    id < @jobs.size and shuts_out(job, @jobs[id], earlier.project.owners, earlier.bans)
+  }
+}
+
+spec fn shuts_out(before: Job, after: Job, owners: [OwnerId], bans: Map<OwnerId, Ban>) -> Bool {
+  (every host, _ in after.assignments {
+    before.assignments.has(host) or (owners.get(host) is some(owner) and not bans.has(owner))
+  })
+    and if before.accepted is none and after.accepted is some(accepted) {
+      every ballot in accepted.quorum { not bans.has(ballot.owner) }
+    }
 }
 
 // No verdict is ever reversed, and no credit is taken back.
