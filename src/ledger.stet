@@ -1,6 +1,8 @@
 // What the validator knows: who was assigned each job, what they uploaded, which answer was
 // accepted, each host's record, and who is banned. Only this module can change it, so the rules
 // here hold whatever the rest of the program does.
+part proofs/ledger
+
 import ./checks { Checks }
 import ./quorum { Ballot, HostId, OwnerId, Rules, Standing, form_quorum }
 import ./record { Record, Verdict }
@@ -72,6 +74,15 @@ pub type Ledger {
     record.valid == @jobs.count(job => is_valid(job, host, @project.rules.tolerance))
       and record.invalid == @jobs.count(job => is_invalid(job, host, @project.rules.tolerance))
   }
+
+  // Just the verdicts on suspect answers are set aside, each once.
+  claim @set_aside.size == @records.size
+  claim every host, aside in @set_aside {
+    is_set_aside(aside, @jobs, @bans, host, @project.rules.tolerance)
+  }
+
+  claim @answers_end <= @jobs.size
+  claim every id, job in @jobs { id < @answers_end or job.accepted is none }
 
   // A job is marked exactly when it's a check, and a result exactly when it fails one.
   claim every id, job in @jobs { is_marked(job, id, @project.checks) }
@@ -185,6 +196,25 @@ spec fn is_invalid(job: Job, host: Int, tolerance: Int) -> Bool {
   job.accepted is not none and job.uploads.has(host) and not is_valid(job, host, tolerance)
 }
 
+// The job isn't a check, and it has an answer whose quorum has a banned owner.
+spec fn is_in_doubt(job: Job, bans: Map<OwnerId, Ban>) -> Bool {
+  not job.is_check
+    and job.accepted is some(accepted)
+    and any ballot in accepted.quorum { bans.has(ballot.owner) }
+}
+
+spec fn is_set_aside(
+  aside: Record,
+  jobs: [Job],
+  bans: Map<OwnerId, Ban>,
+  host: Int,
+  tolerance: Int,
+) -> Bool {
+  aside.valid == jobs.count(job => is_valid(job, host, tolerance) and is_in_doubt(job, bans))
+    and aside.invalid
+      == jobs.count(job => is_invalid(job, host, tolerance) and is_in_doubt(job, bans))
+}
+
 spec fn is_kept(before: Job, after: Job) -> Bool {
   (before.accepted is none or after.accepted == before.accepted)
     and (every host, assignment in before.assignments { after.assignments.get(host) == assignment })
@@ -216,6 +246,8 @@ fn Job.rests_on(self, owner: OwnerId) -> Bool {
 
 // Whether it was taken on the word of any owner who is now banned.
 pub fn Job.is_suspect(self, bans: Map<OwnerId, Ban>) -> Bool {
+  claim result == is_in_doubt(self, bans)
+
   not @is_check
     and @accepted is some(accepted)
     and accepted.quorum.any(ballot => bans.has(ballot.owner))
@@ -237,6 +269,16 @@ pub fn Ledger.is_banned(self, host: HostId) -> Bool { @bans.has(@project.owners[
 
 // Verdicts on suspect answers earn credit, but have no bearing on a host's standing.
 pub fn Ledger.standing(self, host: HostId) -> Standing {
+  // It's poor while more than one in five of the host's other verdicts are invalid.
+  claim (result == :poor)
+    == (4 * @jobs.count(
+      job => is_invalid(job, host, @project.rules.tolerance) and not is_in_doubt(job, @bans)
+    )
+      > @jobs.count(
+        job => is_valid(job, host, @project.rules.tolerance) and not is_in_doubt(job, @bans)
+      ))
+
+  proof verdicts_split(@jobs, @bans, host, @project.rules.tolerance)
   @records[host].without(@set_aside[host]).standing()
 }
 
@@ -316,15 +358,15 @@ pub fn Ledger.upload(edit self, id: JobId, host: HostId, scores: Scores) {
 
   owner = @project.owners[host]
   @strikes.get_or_insert(owner, 0) += 1
-  if @strikes[owner] == @project.checks.strike_limit {
-    set_aside_verdicts(
-      edit @set_aside,
-      @jobs[..@answers_end],
-      @bans,
-      owner,
-      @project.rules.tolerance,
-    )
-    @bans[owner] = Ban { job: id, host }
+  if @strikes[owner] != @project.checks.strike_limit { return }
+
+  tolerance = @project.rules.tolerance
+  set_aside_verdicts(edit @set_aside, @jobs[..@answers_end], @bans, owner, tolerance)
+  @bans[owner] = Ban { job: id, host }
+  prove every other, aside in @set_aside {
+    is_set_aside(aside, @jobs, @bans, other, tolerance)
+  } by {
+    doubt_spreads(@jobs, @answers_end, old @bans, @bans, owner, other, tolerance)
   }
 }
 
@@ -437,7 +479,11 @@ fn set_aside_verdicts(
   owner: OwnerId,
   tolerance: Tolerance,
 ) {
-  for job in jobs {
+  claim has_added(old set_aside, set_aside, jobs, bans, owner, tolerance)
+
+  for at, job in jobs {
+    invariant has_added(old set_aside, set_aside, jobs[..at], bans, owner, tolerance)
+
     if job.rests_on(owner) and not job.is_suspect(bans) {
       add_verdicts(edit set_aside, job, tolerance)
     }
