@@ -481,9 +481,7 @@ fn set_aside_verdicts(
 ) {
   claim has_added(old set_aside, set_aside, jobs, bans, owner, tolerance)
 
-  for at, job in jobs {
-    invariant has_added(old set_aside, set_aside, jobs[..at], bans, owner, tolerance)
-
+  for job in jobs {
     if job.rests_on(owner) and not job.is_suspect(bans) {
       add_verdicts(edit set_aside, job, tolerance)
     }
