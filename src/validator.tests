@@ -116,7 +116,7 @@ fn project_checking(id: JobId, job_count: Size) -> Project {
   Project { ..project_of(job_count), checks: Checks { truths, margin: 7, strike_limit: 1 } }
 }
 
-test "a banned owner's host finishes what it holds, but no job waits for it" {
+test "a banned owner's host finishes what it holds, and gets nothing more" {
   var validator = Validator.recover(project_checking(0, 2), [])
   for host in [0, 2] { expect validator.handle(0s, host, :want_work) == :work(0) }
   validator.work(3, 1, 7)
@@ -133,6 +133,14 @@ test "a banned owner's host finishes what it holds, but no job waits for it" {
   expect validator.answer(0) is none
   validator.work(4, 0, 100, now: 1m)
   expect validator.credits() == [0, 10, 0, 10, 10]
+}
+
+test "no job waits for a banned owner's assignment" {
+  var validator = Validator.recover(project_checking(1, 2), [])
+  for host in [0, 2] { expect validator.handle(0s, host, :want_work) == :work(0) }
+  validator.work(1, 1, 900)
+  expect validator.handle(0s, 3, :want_work) == :work(0)
+  expect validator.ledger.jobs[0].assignments[3].reason == :too_few
 }
 
 test "a ban takes the owner's earlier result out of an open job" {
@@ -159,6 +167,20 @@ test "a job that waited on an outvoted host is accepted with the ban, wherever a
 
   _ = entries.pop()
   expect Validator.recover(project, entries).ledger == validator.ledger
+}
+
+test "a host that recovered by a ban and then goes wrong counts for half again" {
+  var validator = Validator.recover(project_checking(1, 4), [])
+  validator.work(3, 0, 7)
+  for host in [0, 2] { validator.work(host, 0, 900) }
+  validator.work(0, 1, 900)
+  for host in [2, 3] { validator.work(host, 1, 100) }
+  for id in [2, 3] { validator.work(3, id, 7) }
+  expect validator.ledger.standing(3) == :good
+
+  for host in [2, 4] { validator.work(host, 2, 900) }
+  for host in [2, 4] { expect validator.handle(0s, host, :want_work) == :work(3) }
+  expect validator.ledger.jobs[3].assignments[4].reason == :poor_record
 }
 
 fn Validator.check_agreed_votes(self) {
