@@ -37,10 +37,41 @@ Give each host as OWNER:KIND.
 As many colluding owners as `--quorum` can get a wrong answer accepted. The validator can't know
 that, but the simulation does, and the report says so.
 
+## Spot checks and bans
+With `--check N`, the validator knows the true scores of jobs 1, 1+N, 1+2N and so on. It hands those
+out like any others. A result that would be a wrong answer to one *fails*, and joins no quorum. Once
+`--strikes` of an owner's results have failed (3 by default), the owner is banned for good: they get
+no new work, and none of their results joins a quorum.
+
+    hosts="$(seq -f 'a%g:honest' 70) $(seq -f 'm%g:colluder' 30)"
+    tmp/main --jobs 10000 $hosts             # 725 answers are wrong
+    tmp/main --jobs 10000 --check 10 $hosts  # 53 are
+
+The second report ends with:
+
+    Checks:   on 1000 of the jobs, failed by 90 of the results
+    Banned:   30 of the owners
+    Suspect:  53 of the answers (53 wrong)
+
+An answer is *suspect* once an owner in its quorum is banned, unless its job is a check. Its verdicts
+then no longer count in whether a record is poor, so the honest hosts that it outvoted recover. The
+report marks each `(check)`, `(suspect)`, `failed check` and `banned`, and `--trace` shows each
+failure and ban as it happens.
+
+What checks can't do:
+- **Answers that were accepted before a ban stay wrong.** They're marked suspect, but aren't folded
+  again, and their credit stands. A cheat who meets too few checks is never banned, so a wrong answer
+  may not be marked at all.
+- **One faulty machine can get its owner banned,** and the owner's honest machines with it. Answers
+  that they helped to settle are then suspect, even if they're right.
+
 ## Practical limits
 Nothing stops the options from asking for more time or memory than there is. Times vary by machine.
 - A run of 100,000 jobs takes about 4 seconds and 240 MB, and a million take ten times as much.
   `--scores 1000000` takes 3 seconds and 630 MB. A run that has no memory left exits with 102.
+- Checks add little time, and often save some. But banned hosts go on asking for work, so a run is
+  slower if bans leave a few hosts to do it all while hundreds wait. With one honest owner and 300
+  colluders, 20,000 jobs take about 1 second without checks, and 9 with them.
 - Jobs that hundreds of hosts work on are much slower: twice the hosts can take eight times as long.
 - The search for a quorum can take exponential time when many results match some of the others but
   not all, as honest ones do once `--noise` is over half of `--tolerance`. Even a quorum of 10 can be
@@ -49,11 +80,11 @@ Nothing stops the options from asking for more time or memory than there is. Tim
 
 ## When a run gives up
 A run ends once nothing has been saved for a simulated hour, even if its hosts are still trying.
-- It gave up on a job that has no answer, if some host that isn't a quitter has no stored result for
-  it, whether or not that host was asked or could have completed a quorum. The job's line is then
-  `Job 491: undecided when the run gave up`.
+- It gave up on a job that has no answer, if some host that isn't a quitter or banned has no stored
+  result for it, whether or not that host was asked or could have completed a quorum. The job's line
+  is then `Job 491: undecided when the run gave up`.
 - It gave up on an assignment that has no stored result, if its host isn't a quitter, whether or not
-  the job has an answer.
+  the job has an answer or the host is banned.
 
 If it gave up on anything, the report has one more line at its end:
 
@@ -68,8 +99,9 @@ panic, or running out of memory.
   comes from different owners. So fewer owners than a quorum can't settle a job among themselves.
 - A quorum has at least the set number of hosts, and a host whose record was poor at the time counts
   for half.
-- An open job takes every real quorum that's proposed to it. It stores just those hosts, and the
-  first one's result is the answer. Finding the quorum, and who comes first, are only tested.
+- An open job takes every real quorum that's proposed to it, unless it has a failed result or a
+  banned owner. It stores just those hosts, and the first one's result is the answer. Finding the
+  quorum, and who comes first, are only tested.
 - Nothing that the ledger does changes or drops an assignment, a stored result or an accepted answer.
 - An assignment's first upload is taken, however late it is, and a later one changes nothing. It's
   marked late exactly when the job already had its answer.
@@ -78,14 +110,29 @@ panic, or running out of memory.
 
 The first two hold because the ledger checks each quorum that's proposed to it, on every call.
 
+**Checks and bans,** whatever hosts upload:
+- The checks are the jobs that `--check` describes. A result fails exactly when its job is one, and
+  it has the wrong number of scores or one further from the truth than the tolerance plus the noise.
+- No failed result is in a quorum, and no check is accepted with a wrong answer.
+- An owner is banned exactly when `--strikes` of their hosts' assignments have failed results. So
+  one whose results are all near enough to the truth is never banned. That honest and slow hosts
+  send only such results is only tested.
+- A ban is never lifted. From then on the owner gets no new assignment, and is in no new quorum.
+- A record is poor exactly when more than one in five of its verdicts are invalid, leaving out those
+  on suspect answers. Weighing the open jobs again after a ban is only tested.
+
+The ledger keeps failed results and banned owners out by checking each assignment and quorum that's
+proposed to it, on every call.
+
 **Replies and crashes:**
 - The validator acknowledges an upload exactly when it's for one of that host's assignments, and
   stores the scores of the first one. It stores no result that its host didn't send.
 - Replaying the validator's journal entries gives the very same ledger, credit included.
 - Entries that were synced read back as they were written, whatever bytes a crash left after them.
 - So a validator that restarts has every assignment, result and accepted answer that it had at its
-  last sync, unchanged, and with them the same verdicts and the credit that they earned. That holds
-  through any series of messages and crashes, up to the ledger that's read back when a run ends.
+  last sync, unchanged, and with them the same verdicts and the credit that they earned. It also upholds
+  every ban that it had then. That holds through any series of messages and crashes, up to the ledger
+  that's read back when a run ends.
 - Every assignment or acknowledgment that's on its way to a host has been synced.
 
 These stop at the simulated disk, where a crash never damages what was synced. They rely on the
@@ -105,18 +152,22 @@ from one message or crash to the next.
 ## What's only tested
 An auditor with its own copy of the rules follows random runs, with crashes and with lost, repeated
 and reordered messages. It also predicts the validator's reply to each of a series of random requests.
+It does both with checks and without.
 - That a quorum is found whenever there is one, and accepted at once. The search is compared with
   trying every subset.
 - That the answer is the quorum's earliest result from a host with a good record.
 - That the validator asks for a result exactly when a job needs one, and gives the right reason and
   deadline. That a host has one assignment at a time, and an owner at most two copies in a minute.
+- That no job waits for a banned owner, whose hosts still finish what they hold, and that a reason
+  leaves out failed results and banned owners.
+- That the trace shows each failure and each ban once, just after its upload, whatever crashes.
 - That no host is left idle while a job that it could help has no quorum on its way.
 - That a restart succeeds, drops a torn or garbled entry, and makes again an acceptance that the
   crash cut off. The journal is torn at every byte.
 - That the options and the hosts' owners reach the rules as they were given.
 - That each line of the report says what happened, and that each reply agrees with the events before
-  it. That includes runs whose faults make them give up. The trace's wording is compared with one
-  stored run.
+  it. That includes runs whose faults make them give up. The trace's wording is compared with two
+  stored runs.
 - That a run stops once its work is done or its quiet hour is up, and neither sooner nor later. It's
   compared with a run that's timed by watching the disk.
 - The hosts, how often they crash, and the simulated network and clock.
@@ -124,10 +175,10 @@ and reordered messages. It also predicts the validator's reply to each of a seri
 ## The code
 | In src/ | |
 |-|-|
-| scores, quorum, record, ledger | The rules |
+| scores, quorum, record, checks, ledger | The rules |
 | search, scheduler, validator | What the validator decides |
 | server, journal, host, protocol | The nodes, and their messages |
 | agenda, network, disk, folding, simulation | The simulated world |
 | main, roster, report, work_left | The command |
-| proofs/journal | The journal's lemmas. Other proofs are beside their code |
+| proofs/journal, proofs/ledger | Those modules' longer lemmas. Other proofs are beside their code |
 | auditor.tests | The tests' own copy of the rules |
