@@ -71,7 +71,7 @@ Nothing stops the options from asking for more time or memory than there is. Tim
   `--scores 1000000` takes 3 seconds and 630 MB. A run that has no memory left exits with 102.
 - Checks add little time, and often save some. But banned hosts go on asking for work, so a run is
   slower if bans leave a few hosts to do it all while hundreds wait. With one honest owner and 300
-  colluders, 20,000 jobs take about 1 second without checks, and 9 with them.
+  colluders, 20,000 jobs take about 1 second without checks, and 7 with `--check 10`.
 - Jobs that hundreds of hosts work on are much slower: twice the hosts can take eight times as long.
 - The search for a quorum can take exponential time when many results match some of the others but
   not all, as honest ones do once `--noise` is over half of `--tolerance`. Even a quorum of 10 can be
@@ -111,8 +111,9 @@ panic, or running out of memory.
 The first two hold because the ledger checks each quorum that's proposed to it, on every call.
 
 **Checks and bans,** whatever hosts upload:
-- The checks are the jobs that `--check` describes. A result fails exactly when its job is one, and
-  it has the wrong number of scores or one further from the truth than the tolerance plus the noise.
+- A result fails exactly when its job is a check, and it has the wrong number of scores or one
+  further from the truth than the tolerance plus the noise. That the ledger is given the checks and
+  the limits that the options ask for is only tested.
 - No failed result is in a quorum, and no check is accepted with a wrong answer.
 - An owner is banned exactly when `--strikes` of their hosts' assignments have failed results. So
   one whose results are all near enough to the truth is never banned. That honest and slow hosts
