@@ -1,7 +1,10 @@
 # Notes
 
 ## Open questions
-None.
+- **Should a trusted owner's host count double while its record is poor?** `--trust` was asked for
+  "any of that owner's hosts", but rule 2 must always hold. Counting as two results, or even as one,
+  such a host would settle a job as easily as a volunteer with a good record. So here it counts for
+  half of one result, like any other poor host, until its record recovers.
 
 ## Rules that must always hold
 1. An answer is accepted only when enough volunteers agree on it: every two of them match directly,
@@ -21,11 +24,15 @@ None.
 11. An owner is banned exactly when `--strikes` of their assignments have failed results, however
     often those are uploaded. So an owner whose hosts are all honest or slow is never banned.
 12. No check is ever accepted with a wrong answer.
+13. However many machines they run, the trusted owner never settles a job alone.
+14. A quorum that has none of the trusted owner's hosts takes as much as it does without `--trust`.
 
 ## Other rules
 - The disk is simulated, and the command writes no file.
 - A record is poor while more than one in five of its judged results are invalid, and its host then
   counts for half. Verdicts on suspect answers are left out of that, whether valid or invalid.
+- The trusted owner's results count as two only towards a quorum, in whether a job needs another
+  result, and in the reason. They fail checks, earn credit and get their owner banned like any others.
 - A late result earns credit if it matches the answer.
 - The accepted answer is the quorum's earliest result from a host with a good record, or its earliest
   of all if it has no such host.
@@ -45,6 +52,8 @@ None.
   the overdue ones, too many are overdue, results conflict, two of them share an owner, a host has a
   poor record. That leaves out failed results, and banned owners' results and assignments. The same
   goes for the reason that a job stays undecided.
+- Records play no part in "too few" and "overdue". There each of the trusted owner's results and
+  assignments counts as two, even from a poor host, so the reason names the record if that's the lack.
 - A result is late if it comes after the job's answer, whether or not it met its deadline.
 - The report calls an answer wrong if a score is further from the truth than the tolerance plus the
   noise.
