@@ -144,7 +144,7 @@ fn Auditor.could_settle(self, job: Int, hoped_for: [Int]) -> Bool {
 
 // The first reason that's true of the job. One that needs more results always has one.
 pub fn Auditor.reason(self, job: Int, now: Duration) -> Reason? {
-  Rules { quorum, tolerance, score_count } = @scenario.rules
+  Rules { quorum, tolerance, score_count, .. } = @scenario.rules
   voters = @voters(job)
   counted_on = voters + @awaited(job, now)
   unanswered = @asked(job).count(id => not @results.has((job, id)) and not @is_banned(id))

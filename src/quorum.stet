@@ -8,11 +8,15 @@ pub type OwnerId = Size
 // One volunteer can't confirm their own answer.
 pub type QuorumSize = u32 where it >= 2
 
+// Nor can a trusted one, whose result counts as two.
+pub const min_quorum_with_trust = 3
+
 pub data Rules {
   quorum: QuorumSize,  // how many hosts with good records have to agree
   tolerance: Tolerance,
-  score_count: Size,  // how many scores a result should have
-}
+  score_count: Size,         // how many scores a result should have
+  trusted: OwnerId? = none,  // the owner whose results count as two
+} where trusted is none or quorum >= min_quorum_with_trust
 
 // A host with a poor record gets half the say of one with a good record.
 pub table Standing | votes: Int {
@@ -21,6 +25,16 @@ pub table Standing | votes: Int {
 }
 
 pub fn Rules.votes_needed(self) -> Int { Int(@quorum) * Standing.good.votes }
+
+// How many of a quorum's results one of this owner's counts as, given a good record.
+pub fn Rules.weight(self, owner: OwnerId) -> Int {
+  if @trusted == owner { 2 } else { 1 }
+}
+
+// Trust does nothing for a poor record, which doubled would have as much say as a good one.
+pub fn Rules.votes(self, owner: OwnerId, standing: Standing) -> Int {
+  if standing == :good { @weight(owner) * standing.votes } else { standing.votes }
+}
 
 // An uploaded result, with what's known about the host that sent it.
 pub data Ballot { host: HostId, owner: OwnerId, standing: Standing, scores: Scores }
@@ -32,7 +46,9 @@ pub fn Rules.confirms(self, a: Ballot, b: Ballot) -> Bool {
   a.owner != b.owner and matches(a.scores, b.scores, @tolerance)
 }
 
-pub fn total_votes(group: [Ballot]) -> Int { group.sum(ballot => ballot.standing.votes) }
+pub fn Rules.total_votes(self, group: [Ballot]) -> Int {
+  group.sum(ballot => @votes(ballot.owner, ballot.standing))
+}
 
 // Every pair matches directly, and comes from different owners.
 pub spec fn agree_independently(group: [Ballot], tolerance: Int) -> Bool {
@@ -45,16 +61,21 @@ pub spec fn agree_independently(group: [Ballot], tolerance: Int) -> Bool {
   }
 }
 
+// How many of the results count as two: those of the trusted owner's hosts that have good records.
+pub spec fn doubled(group: [Ballot], rules: Rules) -> Int {
+  group.count(ballot => rules.trusted == ballot.owner and ballot.standing == :good)
+}
+
 // It takes two hosts with poor records to stand in for one with a good record.
-pub spec fn are_enough(group: [Ballot], quorum: Int) -> Bool {
-  2 * group.count(ballot => ballot.standing == :good)
+pub spec fn are_enough(group: [Ballot], rules: Rules) -> Bool {
+  2 * (group.count(ballot => ballot.standing == :good) + doubled(group, rules))
       + group.count(ballot => ballot.standing == :poor)
-    >= 2 * quorum
+    >= 2 * rules.quorum
 }
 
 pub spec fn form_quorum(group: [Ballot], rules: Rules) -> Bool {
   agree_independently(group, rules.tolerance)
-    and are_enough(group, rules.quorum)
+    and are_enough(group, rules)
     and every ballot in group { ballot.scores.size == rules.score_count }
 }
 
@@ -62,10 +83,12 @@ pub fn Rules.is_quorum(self, group: [Ballot]) -> Bool {
   claim result == form_quorum(group, self)
 
   // However good their records are, too few hosts never settle a job.
-  claim if result { group.size >= @quorum }
+  claim if result { group.size + doubled(group, self) >= @quorum }
 
   // A host with a poor record always needs more company than a good one would.
-  claim if result and group.any(ballot => ballot.standing == :poor) { group.size > @quorum }
+  claim if result and group.any(ballot => ballot.standing == :poor) {
+    group.size + doubled(group, self) > @quorum
+  }
 
   for i, ballot in group {
     invariant agree_independently(group[..i], @tolerance)
@@ -76,12 +99,14 @@ pub fn Rules.is_quorum(self, group: [Ballot]) -> Bool {
     }
   }
 
-  total_votes(group) >= @votes_needed()
+  @total_votes(group) >= @votes_needed()
 }
 
 // However many machines they run, fewer owners than a quorum can't settle a job among themselves.
+// The trusted owner counts as two of them.
 pub proof fn quorum_has_an_outsider(group: [Ballot], rules: Rules, plotters: [OwnerId]) {
-  require form_quorum(group, rules), plotters.size < rules.quorum
+  require form_quorum(group, rules)
+  require plotters.size + Int(rules.trusted is some(owner) and plotters.has(owner)) < rules.quorum
   claim any ballot in group { not plotters.has(ballot.owner) }
 
   if every ballot in group { plotters.has(ballot.owner) } {

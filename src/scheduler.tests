@@ -1,5 +1,5 @@
 import ./ledger { Assignment, Project }
-import ./quorum { Rules, total_votes }
+import ./quorum { Rules }
 import ./search
 
 // Hosts 0 and 1 share an owner. Each listed host is assigned job 0, with a deadline of a minute,
@@ -18,7 +18,7 @@ fn ledger_with(results: [(HostId, List<Int>?)]) -> Ledger {
 // Why the job needs another result, if it does.
 fn wanted(ledger: Ledger, id: JobId, now: Duration) -> Reason? {
   group = search.strongest_group(ledger.project.rules, ballots(ledger, id))
-  if needs_more(ledger, id, total_votes(group), now) {
+  if needs_more(ledger, id, ledger.project.rules.total_votes(group), now) {
     reason_to_ask(ledger, id, now)
   } else {
     none

@@ -1,8 +1,9 @@
 // Looks for a quorum among a job's results. The search only proposes a group: the ledger checks it.
-import ./quorum { Ballot, Rules, total_votes }
+import ./quorum { Ballot, Rules }
 
 // Returns a quorum if the ballots hold one, or else the agreeing group with the most votes. Hosts
-// with good records come first in it, and otherwise the ballots keep their order.
+// with good records come first in it, and otherwise the ballots keep their order. That goes for
+// the trusted owner's too, since the first result is the answer.
 //
 // Matching isn't transitive, so taking each ballot that fits could miss a quorum. This backtracks.
 pub fn strongest_group(rules: Rules, ballots: [Ballot]) -> List<Ballot> {
@@ -15,15 +16,15 @@ pub fn strongest_group(rules: Rules, ballots: [Ballot]) -> List<Ballot> {
 
 // Tries the ways to add candidates to the group. Each candidate confirms all of its members.
 fn extend(rules: Rules, edit group: List<Ballot>, candidates: [Ballot], edit best: List<Ballot>) {
-  votes = total_votes(group)
+  votes = rules.total_votes(group)
   limits = vote_limits(rules, candidates)
-  if votes + (limits.first() else 0) <= total_votes(best) { return }
+  if votes + (limits.first() else 0) <= rules.total_votes(best) { return }
 
   filled = first_fit(rules, group, candidates)
-  if total_votes(filled) > total_votes(best) { best = filled }
+  if rules.total_votes(filled) > rules.total_votes(best) { best = filled }
   for at, candidate in candidates {
-    if total_votes(best) >= rules.votes_needed() { return }
-    if votes + limits[at] <= total_votes(best) { return }
+    if rules.total_votes(best) >= rules.votes_needed() { return }
+    if votes + limits[at] <= rules.total_votes(best) { return }
     remaining = candidates[at + 1..].filter(other => rules.confirms(candidate, other))
     group.push(candidate)
     extend(rules, edit group, remaining, edit best)
@@ -36,7 +37,7 @@ fn extend(rules: Rules, edit group: List<Ballot>, candidates: [Ballot], edit bes
 fn first_fit(rules: Rules, group: [Ballot], candidates: [Ballot]) -> List<Ballot> {
   var filled = copy group
   for candidate in candidates {
-    if total_votes(filled) >= rules.votes_needed() { break }
+    if rules.total_votes(filled) >= rules.votes_needed() { break }
     fits = filled[group.size..].all(added => rules.confirms(added, candidate))
     if fits { filled.push(candidate) }
   }
@@ -58,7 +59,7 @@ fn vote_limits(rules: Rules, candidates: [Ballot]) -> List<Int> {
     if fitting is none { classes.push(Class {}) }
     edit class = classes[fitting else (classes.size - 1)]
     class.members.push(at)
-    class.most_votes = max(class.most_votes, candidate.standing.votes)
+    class.most_votes = max(class.most_votes, rules.votes(candidate.owner, candidate.standing))
     limits[at] = classes.sum(each_class => each_class.most_votes)
   }
 

@@ -29,6 +29,16 @@ test "hosts with good records are preferred" {
   expect hosts_found(triples, ballots) == [1, 2, 3]
 }
 
+test "a trusted result isn't moved ahead of an earlier one" {
+  trusting = Rules { ..triples, trusted: 1 }
+  expect hosts_found(trusting, ballots_of([(0, 100), (1, 101)])) == [0, 1]
+}
+
+test "a pair with the trusted owner is found behind a pair without" {
+  trusting = Rules { ..triples, trusted: 3 }
+  expect hosts_found(trusting, ballots_of([(0, 95), (1, 96), (2, 104), (3, 105)])) == [2, 3]
+}
+
 test "many machines of too few owners are ruled out quickly" {
   ballots = ballots_of(List.filled_by(400, host => (Size(host % 20), 7)))
   expect strongest_group(Rules { ..triples, quorum: 21 }, ballots).size == 20
@@ -53,23 +63,29 @@ test "many results that nearly all match are ruled out quickly" {
 }
 
 // The votes of a group, or 0 if some pair doesn't match or shares an owner.
-fn model_votes(group: [Ballot], tolerance: Int) -> Int {
+fn model_votes(group: [Ballot], rules: Rules) -> Int {
   for a in group {
     for b in group {
       if a.host == b.host { continue }
       if a.owner == b.owner { return 0 }
       for i, score in a.scores {
-        if (score - b.scores[i]).abs() > tolerance { return 0 }
+        if (score - b.scores[i]).abs() > rules.tolerance { return 0 }
       }
     }
   }
 
-  group.sum(ballot => if ballot.standing == :good { 2 } else { 1 })
+  group.sum(ballot => if ballot.standing == :poor {
+    1
+  } else if rules.trusted == ballot.owner {
+    4
+  } else {
+    2
+  })
 }
 
-test "agrees with trying every subset" (seed: u64) {
-  var rng = random.new(seed)
-  rules = Rules { quorum: u32(rng.between(2, 6)), tolerance: rng.between(2, 3), score_count: 2 }
+// Searches some random ballots, and returns the votes that it found and the most that any subset
+// has.
+fn found_and_most(rules: Rules, edit rng: random.Rng) -> (Int, Int) {
   owner_count = rng.between(4, 12)
   ballots = List.filled_by(rng.below(12), host => Ballot {
     host,
@@ -81,10 +97,27 @@ test "agrees with trying every subset" (seed: u64) {
   var most = 0
   for subset in 0..1 << ballots.size {
     members = ballots.filter(ballot => (subset >> ballot.host) & 1 == 1)
-    most = max(most, model_votes(members, rules.tolerance))
+    most = max(most, model_votes(members, rules))
   }
 
   found = strongest_group(rules, ballots)
   expect found.all(ballot => ballots.has(ballot))
-  expect model_votes(found, rules.tolerance) == min(most, 2 * Int(rules.quorum))
+  (model_votes(found, rules), most)
+}
+
+test "agrees with trying every subset" (seed: u64) {
+  var rng = random.new(seed)
+  rules = Rules { quorum: u32(rng.between(2, 6)), tolerance: rng.between(2, 3), score_count: 2 }
+  (found, most) = found_and_most(rules, edit rng)
+  expect found == min(most, 2 * Int(rules.quorum))
+}
+
+// A trusted result that completes a quorum may bring it one whole result more than it needs.
+test "agrees with trying every subset when an owner is trusted" (seed: u64) {
+  var rng = random.new(seed)
+  quorum = u32(rng.between(3, 7))
+  rules = Rules { quorum, tolerance: rng.between(2, 3), score_count: 2, trusted: 0 }
+  (found, most) = found_and_most(rules, edit rng)
+  needed = 2 * Int(quorum)
+  expect if most < needed { found == most } else { found == needed or found == needed + 2 }
 }

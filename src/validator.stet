@@ -3,7 +3,7 @@
 import bytes { Bytes }
 import ./ledger { Assignment, JobId, Ledger, Project }
 import ./protocol { Reply, Request }
-import ./quorum { HostId, total_votes }
+import ./quorum { HostId }
 import ./scheduler
 import ./scores { Scores }
 import ./search
@@ -207,7 +207,7 @@ fn Validator.review_jobs(edit self) {
   while @to_review.pop_front() is some(id) {
     if @ledger.jobs[id].accepted is not none { continue }
     group = search.strongest_group(rules, scheduler.ballots(@ledger, id))
-    @agreed_votes[id] = total_votes(group)
+    @agreed_votes[id] = rules.total_votes(group)
     if rules.is_quorum(group) { @decide(:accepted(id, group.map(ballot => ballot.host))) }
   }
 }

@@ -186,7 +186,7 @@ test "a host that recovered by a ban and then goes wrong counts for half again" 
 fn Validator.check_agreed_votes(self) {
   for id, job in @ledger.jobs {
     group = search.strongest_group(@ledger.project.rules, scheduler.ballots(@ledger, id))
-    expect job.accepted is not none or @agreed_votes[id] == total_votes(group)
+    expect job.accepted is not none or @agreed_votes[id] == @ledger.project.rules.total_votes(group)
   }
 }
 
