@@ -120,8 +120,16 @@ fn Auditor.agree(self, job: Int, hosts: [Int]) -> Bool {
   true
 }
 
+pub fn Auditor.is_trusted(self, id: Int) -> Bool {
+  @scenario.rules.trusted == @scenario.machines[id].owner
+}
+
+// How many results these hosts' count as, leaving records aside.
+fn Auditor.worth(self, hosts: [Int]) -> Int { hosts.size + hosts.count(id => @is_trusted(id)) }
+
 fn Auditor.are_enough(self, hosts: [Int]) -> Bool {
-  hosts.sum(id => if @is_poor(id) { 1 } else { 2 }) >= 2 * Int(@scenario.rules.quorum)
+  good = hosts.filter(id => not @is_poor(id))
+  2 * @worth(good) + (hosts.size - good.size) >= 2 * Int(@scenario.rules.quorum)
 }
 
 fn any_group(hosts: [Int], will_do: fn([Int]) -> Bool) -> Bool {
@@ -147,10 +155,10 @@ pub fn Auditor.reason(self, job: Int, now: Duration) -> Reason? {
   Rules { quorum, tolerance, score_count, .. } = @scenario.rules
   voters = @voters(job)
   counted_on = voters + @awaited(job, now)
-  unanswered = @asked(job).count(id => not @results.has((job, id)) and not @is_banned(id))
-  overdue = unanswered - @at_work(job, now).size
-  if counted_on.size + overdue < quorum { return :too_few }
-  if counted_on.size < quorum { return :overdue }
+  unanswered = @asked(job).filter(id => not @results.has((job, id)) and not @is_banned(id))
+  overdue = @worth(unanswered) - @worth(@at_work(job, now))
+  if @worth(counted_on) + overdue < quorum { return :too_few }
+  if @worth(counted_on) < quorum { return :overdue }
 
   results = voters.map(id => @results[(job, id)])
   if results.any(a => a.size != score_count or results.any(b => not within(a, b, tolerance))) {
@@ -230,6 +238,7 @@ pub fn Auditor.check_entry(edit self, entry: Entry) {
     :accepted(job, hosts) => {
       quorum = hosts.map(id => Int(id))
       expect not @answers.has(job) and @agree(job, quorum) and @are_enough(quorum)
+      expect quorum.any(id => not @is_trusted(id))
       @answers[job] = @due_answer(job, quorum)
       expect not (@is_check(job) and @is_untrue(job, @answers[job]))
       for id in quorum { @in_quorum.add((job, id)) }
@@ -311,10 +320,13 @@ pub fn Auditor.check_end(self, ledger: Ledger) {
   expect @owed() == []
 }
 
-// Unless as many owners as a quorum have unsound machines, no answer strays from the truth.
+// Unless as many owners as a quorum have unsound machines, no answer strays from the truth. The
+// trusted owner counts as two.
 pub fn Auditor.check_truth(self) {
   unsound = @scenario.machines.filter(machine => machine.behavior is :faulty | :cheat | :colluder)
-  if Set.of(unsound.map(machine => machine.owner)).size >= @scenario.rules.quorum { return }
+  owners = Set.of(unsound.map(machine => machine.owner))
+  trusted = owners.count(owner => @scenario.rules.trusted == owner)
+  if owners.size + trusted >= @scenario.rules.quorum { return }
   for job, answer in @answers {
     truth = @scenario.folding().true_scores(job)
     expect within(answer, truth, @scenario.rules.tolerance + @scenario.noise)
@@ -380,4 +392,14 @@ pub fn with_checks(scenario: Scenario) -> Scenario {
   }
 
   checked
+}
+
+// The same run with a trusted owner, whose hosts may be of any kind. Half of these runs have
+// checks.
+pub fn with_trust(scenario: Scenario) -> Scenario {
+  var rng = random.stream(scenario.seed, 2)
+  var trusting = if rng.below(2) == 0 { with_checks(scenario) } else { scenario }
+  trusted = scenario.machines[rng.below(scenario.machines.size)].owner
+  trusting.rules = Rules { ..scenario.rules, quorum: u32(rng.between(3, 4)), trusted }
+  trusting
 }

@@ -1,5 +1,5 @@
 // When a job needs another result, and which hosts may be asked for it.
-import ./ledger { Job, JobId, Ledger, Reason }
+import ./ledger { Job, JobId, Ledger, Project, Reason }
 import ./quorum { Ballot, HostId, OwnerId, Rules }
 import ./scores { are_close }
 
@@ -43,20 +43,28 @@ fn sum_awaited(ledger: Ledger, id: JobId, now: Duration, worth: fn(HostId) -> In
 // Whether a job that has no answer would lack a quorum even if every result that it waits for
 // agreed. `agreed_votes` are those of the strongest group among its results so far.
 pub fn needs_more(ledger: Ledger, id: JobId, agreed_votes: Int, now: Duration) -> Bool {
-  hoped_for = sum_awaited(ledger, id, now, host => ledger.standing(host).votes)
-  agreed_votes + hoped_for < ledger.project.rules.votes_needed()
+  Project { rules, owners, .. } = ledger.project
+  hoped_for = sum_awaited(ledger, id, now, host => rules.votes(owners[host], ledger.standing(host)))
+  agreed_votes + hoped_for < rules.votes_needed()
 }
 
+fn weight(project: Project, host: HostId) -> Int { project.rules.weight(project.owners[host]) }
+
 // Says why a job needs more results, given that it does. Failed results are left out, and so are
-// banned owners' results and assignments.
+// banned owners' results and assignments. Results are counted as if every record were good.
 pub fn reason_to_ask(ledger: Ledger, id: JobId, now: Duration) -> Reason {
   job = ledger.jobs[id]
   rules = ledger.project.rules
-  voters = job.uploads.count((host, _) => ledger.can_vote(id, host))
-  counted_on = voters + sum_awaited(ledger, id, now, _ => 1)
-  overdue = job.assignments.count((host, assignment) => {
-    now >= assignment.deadline and not job.uploads.has(host) and not ledger.is_banned(host)
-  })
+  var counted_on = sum_awaited(ledger, id, now, host => weight(ledger.project, host)), overdue = 0
+  for host, _ in job.uploads {
+    if ledger.can_vote(id, host) { counted_on += weight(ledger.project, host) }
+  }
+
+  for host, assignment in job.assignments {
+    if now >= assignment.deadline and not job.uploads.has(host) and not ledger.is_banned(host) {
+      overdue += weight(ledger.project, host)
+    }
+  }
 
   if counted_on + overdue < rules.quorum { return :too_few }
   if counted_on < rules.quorum { return :overdue }

@@ -2,10 +2,11 @@ import ./ledger { Assignment, Project }
 import ./quorum { Rules }
 import ./search
 
+const pairs = Rules { quorum: 2, tolerance: 5, score_count: 1 }
+
 // Hosts 0 and 1 share an owner. Each listed host is assigned job 0, with a deadline of a minute,
 // and has uploaded its scores if it has any.
-fn ledger_with(results: [(HostId, List<Int>?)]) -> Ledger {
-  rules = Rules { quorum: 2, tolerance: 5, score_count: 1 }
+fn ledger_with(results: [(HostId, List<Int>?)], rules: Rules = pairs) -> Ledger {
   var ledger = Ledger.new(Project { rules, owners: [0, 0, 1, 2, 3], job_count: 2 })
   for (host, upload) in results {
     ledger.assign(0, host, Assignment { deadline: 1m, reason: :too_few })
@@ -69,4 +70,31 @@ test "an owner who has had two copies waits for their deadlines" {
   ledger = ledger_with([(0, [7]), (1, none), (2, none)])
   expect has_had_share(ledger, 0, 0, 59s) and not has_had_share(ledger, 0, 0, 1m)
   expect not has_had_share(ledger, 0, 1, 0s)
+}
+
+// Hosts 0 and 1 are the trusted owner's.
+const trusting = Rules { ..pairs, quorum: 3, trusted: 0 }
+
+test "a job that waits for the trusted owner and one volunteer needs no third host" {
+  expect wanted(ledger_with([(0, none)], trusting), 0, 0s) == :too_few
+  expect wanted(ledger_with([(0, none), (1, none)], trusting), 0, 0s) == :too_few
+  expect wanted(ledger_with([(2, none), (3, none)], trusting), 0, 0s) == :too_few
+  expect wanted(ledger_with([(0, each(none, [7])), (2, none)], trusting), 0, 0s) is none
+}
+
+test "a trusted result counts as two in the reason" {
+  expect wanted(ledger_with([(0, none), (2, [7])], trusting), 0, 1m) == :overdue
+  expect wanted(ledger_with([(0, [7]), (2, none)], trusting), 0, 1m) == :overdue
+  expect wanted(ledger_with([(0, [7]), (2, [13])], trusting), 0, 0s) == :conflict
+  rules = Rules { ..trusting, quorum: each(3, 4) }
+  expect wanted(ledger_with([(0, [7]), (1, [7])], rules), 0, 0s) == :shared_owner
+}
+
+test "a trusted host's poor record calls for more results, and is given as the reason" {
+  var ledger = ledger_with([(0, [7]), (1, [99]), (2, [7])], trusting)
+  ledger.accept(0, [0, 2])
+  for host in 1..4 {
+    ledger.assign(1, host, Assignment { deadline: 1m, reason: :too_few })
+    expect wanted(ledger, 1, 0s) == if host == 1 { :too_few } else { :poor_record }
+  }
 }

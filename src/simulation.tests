@@ -1,4 +1,4 @@
-import ./auditor { Auditor, harsh_scenario, random_scenario, with_checks }
+import ./auditor { Auditor, harsh_scenario, random_scenario, with_checks, with_trust }
 import ./record { Record }
 
 const rough = Faults { loss: 20, duplicates: 20, host_crashes: 15, validator_crashes: 4 }
@@ -150,6 +150,10 @@ test "every rule holds for any mix of hosts and faults" (seed: u64) {
 
 test "every rule holds with checks on" (seed: u64) {
   check_rules(with_checks(random_scenario(seed)))
+}
+
+test "every rule holds with a trusted owner" (seed: u64) {
+  check_rules(with_trust(random_scenario(seed)))
 }
 
 // With no tolerance, nearly every result is invalid, and many are as far out as they may be.

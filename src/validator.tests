@@ -1,5 +1,5 @@
 import random
-import ./auditor { Auditor, random_scenario, with_checks }
+import ./auditor { Auditor, random_scenario, with_checks, with_trust }
 import ./checks { Checks }
 import ./quorum { Rules }
 import ./simulation { Scenario }
@@ -183,6 +183,40 @@ test "a host that recovered by a ban and then goes wrong counts for half again" 
   expect validator.ledger.jobs[3].assignments[4].reason == :poor_record
 }
 
+// Hosts 0 and 1 are the trusted owner's.
+fn project_trusting(job_count: Size) -> Project {
+  rules = Rules { quorum: 3, tolerance: 5, score_count: 1, trusted: 0 }
+  Project { ..project_of(job_count), rules }
+}
+
+test "a volunteer and the trusted owner settle a job, with the earlier result and equal credit" {
+  var validator = Validator.recover(project_trusting(1), [])
+  validator.work(2, 0, 100)
+  expect validator.handle(0s, 0, :want_work) == :work(0)
+  expect validator.handle(0s, 3, :want_work) == :no_work
+  validator.work(0, 0, 103)
+  expect validator.answer(0) == 100 and validator.credits() == [10, 0, 10, 0, 0]
+  expect Validator.recover(project_trusting(1), validator.take_entries()).ledger == validator.ledger
+}
+
+test "volunteers can outvote a trusted host, which then counts double only once it recovers" {
+  var validator = Validator.recover(project_trusting(6), [])
+  validator.work(0, 0, 999)
+  for host in 2..5 { validator.work(host, 0, 1) }
+  for id in 1..6 {
+    for host in [0, 2] { validator.work(host, id, 1) }
+  }
+
+  // Hosts 3 and 4 settle four jobs. That gives host 0 four valid results against its one invalid.
+  for id in 1..5 {
+    validator.work(3, id, 1)
+    expect validator.answer(id) is none and validator.answer(5) is none
+    validator.work(4, id, 1)
+  }
+
+  expect validator.answer(5) == 1
+}
+
 fn Validator.check_agreed_votes(self) {
   for id, job in @ledger.jobs {
     group = search.strongest_group(@ledger.project.rules, scheduler.ballots(@ledger, id))
@@ -284,4 +318,8 @@ test "every reply is the one that the rules call for, across restarts" (seed: u6
 
 test "every reply is the one that the rules call for with checks on" (seed: u64) {
   check_replies(with_checks(random_scenario(seed)))
+}
+
+test "every reply is the one that the rules call for with a trusted owner" (seed: u64) {
+  check_replies(with_trust(random_scenario(seed)))
 }
