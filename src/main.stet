@@ -5,7 +5,7 @@ import cli
 import io
 import ./checks { StrikeLimit }
 import ./network { Percent }
-import ./quorum { QuorumSize, Rules }
+import ./quorum { OwnerId, QuorumSize, Rules, min_quorum_with_trust }
 import ./report
 import ./roster { Roster }
 import ./simulation { Faults, Scenario }
@@ -32,6 +32,7 @@ data Options {
   jobs: Count = 8,            // how many jobs to fold
   scores: Count = 3,          // how many scores a result has
   quorum: QuorumSize = 2,     // how many owners with good records have to agree
+  trust: Text?,               // an owner whose results count as two, if --quorum is 3 or more
   tolerance: u32 = 5,         // how far apart matching scores may be
   noise: u32 = 2,             // how far an honest score may be from the true one
   check: u32 = 0,             // spot-check jobs 1, 1+N, 1+2N and so on, or none if N is 0
@@ -41,14 +42,14 @@ data Options {
   host_crashes: Percent = 5,  // percentage of the times that a host crashes when given work
   crashes: u32 = 2,           // how many times the validator crashes, at most
   trace: Bool,                // first print what happens, as it happens
-}
+} where trust is none or quorum >= min_quorum_with_trust, "--trust needs a --quorum of at least 3"
 
-Options is cli.Cli { hosts as "OWNER:KIND" }
+Options is cli.Cli { hosts as "OWNER:KIND", trust as "--trust OWNER" }
 
-fn Options.scenario(self, roster: Roster) -> Scenario {
+fn Options.scenario(self, roster: Roster, trusted: OwnerId?) -> Scenario {
   Scenario {
     seed: @seed,
-    rules: Rules { quorum: @quorum, tolerance: @tolerance, score_count: @scores },
+    rules: Rules { quorum: @quorum, tolerance: @tolerance, score_count: @scores, trusted },
     job_count: @jobs,
     machines: roster.machines,
     noise: @noise,
@@ -70,14 +71,20 @@ fn main() -> u8 {
     return cli.report(cli.invalid("validator", "{e.word}: {e.problem.message}"))
   }
 
-  scenario = options.scenario(roster)
+  var trusted: OwnerId? = none
+  if options.trust is some(name) {
+    trusted = roster.owner_names.find(name)
+      else return cli.report(cli.invalid("validator", "--trust: no host is owned by {name}"))
+  }
+
+  scenario = options.scenario(roster, trusted)
   io.with_stdout(add => {
     outcome = simulation.run(scenario, (now, event) => {
       if options.trace and report.trace_line(roster, now, event) is some(line) { add(line) }
     })
 
     if options.trace { add("\n") }
-    report.write(scenario, roster.names, outcome, add)
+    report.write(scenario, roster, outcome, add)
   }) catch e {
     return io.report(3, "validator: the output is incomplete: {e}")
   }

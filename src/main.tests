@@ -1,6 +1,6 @@
 // These tests run the real main on a simulated machine.
 import server/scenarios { run_command }
-import ./auditor { random_scenario, with_checks }
+import ./auditor { random_scenario, with_checks, with_trust }
 
 fn with_tool(scene: fn()) { scenarios.run(main, autostart: false, scene) }
 
@@ -84,7 +84,8 @@ fn command_line(scenario: Scenario) -> Text {
   Scenario { seed, rules, job_count, machines, noise, faults, check_spacing, strike_limit } =
     scenario
   hosts = machines.map(machine => "o{machine.owner}:{machine.behavior.name}").join(" ")
-  "--seed {seed} --jobs {job_count} --noise {noise} --quorum {rules.quorum} "
+  trust = if rules.trusted is some(owner) { "--trust o{owner} " } else { "" }
+  "--seed {seed} --jobs {job_count} --noise {noise} --quorum {rules.quorum} {trust}"
     + "--tolerance {rules.tolerance} --scores {rules.score_count} "
     + "--check {check_spacing} --strikes {strike_limit} "
     + "--loss {faults.loss} --duplicates {faults.duplicates} "
@@ -93,15 +94,17 @@ fn command_line(scenario: Scenario) -> Text {
 
 // report.tests checks the reports of these same scenarios against what happened.
 test "the command runs the scenario that its options describe" (seed: u64) with scenarios {
-  scenario = each(random_scenario(seed), with_checks(random_scenario(seed)))
-  var names = List<Text>(), expected = List<u8>()
+  plain = random_scenario(seed)
+  scenario = each(plain, with_checks(plain), with_trust(plain))
+  var roster = Roster { machines: scenario.machines }, expected = List<u8>()
   for id, machine in scenario.machines {
     number = scenario.machines[..id + 1].count(other => other.owner == machine.owner)
-    names.push("o{machine.owner}-{number}")
+    roster.names.push("o{machine.owner}-{number}")
+    roster.owner_names.push_unique("o{machine.owner}")
   }
 
   outcome = simulation.run(scenario, (_, _) => {})
-  report.write(scenario, names, outcome, piece => expected.extend(piece))
+  report.write(scenario, roster, outcome, piece => expected.extend(piece))
   with_tool(() => { expect output_of(command_line(scenario)).bytes == expected })
 }
 
@@ -114,6 +117,10 @@ test "a mistake in the command line exits with 2" with scenarios {
     ("--check 1 --strikes 0", "--strikes"),
     ("--loss 101", "--loss"),
     ("--tolerance -1", "--tolerance"),
+    ("--trust lab lab:honest ann:honest", "--quorum"),
+    ("--quorum 3 --trust zed lab:honest ann:honest", "zed"),
+    ("--quorum 3 --trust bob lab:honest ann:honest", "bob"),
+    ("--quorum 3 --trust lab-1 lab:honest ann:honest", "lab-1"),
     ("ann", "write a host as OWNER:KIND"),
     ("ann:lazy", "the kinds are honest, slow"),
   )
@@ -538,5 +545,164 @@ test "the lines about checks come before the one about giving up" with scenarios
 test "a run with no checks is the same whatever --strikes is" with scenarios {
   with_tool(() => {
     expect output_of("--trace --check 0 --strikes 1") == output_of("--trace")
+  })
+}
+
+test "the trusted owner and one volunteer settle a job, and the earlier result is the answer"
+    with scenarios {
+  options = "--crashes 0 --quorum 3 --trust lab --jobs 2"
+  with_tool(() => {
+    expect output_of("{options} lab:honest ann:honest") == """
+      Job 1: accepted [1740, 3069, 3179]
+        lab-1  valid, in quorum  [1740, 3065, 3179]
+        ann-1  valid, in quorum  [1740, 3069, 3179]
+
+      Job 2: accepted [7610, 9486, 3461]
+        ann-1  valid, in quorum  [7610, 9486, 3461]
+        lab-1  valid, in quorum  [7611, 9488, 3459]
+
+      Host   Kind    Record  Valid  Invalid  Credit
+      lab-1  honest  good        2        0      20
+      ann-1  honest  good        2        0      20
+
+      Jobs:     2 accepted (0 wrong), 0 undecided
+      Uploads:  4 stored, 1 ignored as repeats
+      Messages: 21 sent, 1 lost, 4 duplicated
+      Crashes:  0 of the validator, 0 of hosts
+      Trusted:  lab, in 2 of the quorums
+
+      """
+  })
+}
+
+test "the trusted owner's machines can't settle a job between them" with scenarios {
+  options = "--crashes 0 --quorum 3 --trust lab --jobs 1"
+  with_tool(() => {
+    expect output_of("{options} lab:honest lab:honest") == """
+      Job 1: undecided, because agreeing machines share an owner
+        lab-1  pending  [1740, 3065, 3179]
+        lab-2  pending  [1740, 3069, 3179]
+
+      Host   Kind    Record  Valid  Invalid  Credit
+      lab-1  honest  good        0        0       0
+      lab-2  honest  good        0        0       0
+
+      Jobs:     0 accepted (0 wrong), 1 undecided
+      Uploads:  2 stored, 0 ignored as repeats
+      Messages: 1650 sent, 171 lost, 154 duplicated
+      Crashes:  0 of the validator, 0 of hosts
+      Trusted:  lab, in 0 of the quorums
+
+      """
+  })
+}
+
+test "the trusted owner and one volunteer are too few for a quorum of four" with scenarios {
+  options = "--crashes 0 --quorum 4 --trust lab --jobs 1"
+  with_tool(() => {
+    expect output_of("{options} lab:honest ann:honest") == """
+      Job 1: undecided, because there are too few results
+        lab-1  pending  [1740, 3065, 3179]
+        ann-1  pending  [1740, 3069, 3179]
+
+      Host   Kind    Record  Valid  Invalid  Credit
+      lab-1  honest  good        0        0       0
+      ann-1  honest  good        0        0       0
+
+      Jobs:     0 accepted (0 wrong), 1 undecided
+      Uploads:  2 stored, 0 ignored as repeats
+      Messages: 1650 sent, 171 lost, 154 duplicated
+      Crashes:  0 of the validator, 0 of hosts
+      Trusted:  lab, in 0 of the quorums
+
+      """
+  })
+}
+
+test "volunteers still settle a job without the trusted owner" with scenarios {
+  options = "--seed 2 --crashes 0 --quorum 3 --trust lab --jobs 2"
+  with_tool(() => {
+    expect output_of("{options} lab:honest ann:honest bob:honest cy:honest dee:honest") == """
+      Job 1: accepted [2828, 1723, 925]
+        dee-1  valid, in quorum  [2829, 1725, 927]
+        cy-1   valid, in quorum  [2829, 1727, 924]
+        ann-1  valid, in quorum  [2828, 1723, 925]
+
+      Job 2: accepted [6167, 5254, 4362]
+        bob-1  valid, in quorum  [6167, 5254, 4362]
+        lab-1  valid, in quorum  [6171, 5255, 4363]
+
+      Host   Kind    Record  Valid  Invalid  Credit
+      lab-1  honest  good        1        0      10
+      ann-1  honest  good        1        0      10
+      bob-1  honest  good        1        0      10
+      cy-1   honest  good        1        0      10
+      dee-1  honest  good        1        0      10
+
+      Jobs:     2 accepted (0 wrong), 0 undecided
+      Uploads:  5 stored, 1 ignored as repeats
+      Messages: 36 sent, 7 lost, 5 duplicated
+      Crashes:  0 of the validator, 0 of hosts
+      Trusted:  lab, in 1 of the quorums
+
+      """
+  })
+}
+
+test "the line about trust comes before those about checks" with scenarios {
+  options = "--crashes 0 --quorum 3 --trust lab --check 2 --strikes 1 --jobs 2"
+  with_tool(() => {
+    expect output_of("{options} lab:honest mal:cheat ann:honest") == """
+      Job 1: accepted [1738, 3066, 3179] (check)
+        lab-1  valid, in quorum  [1740, 3065, 3179]
+        ann-1  valid, in quorum  [1738, 3066, 3179]
+
+      Job 2: accepted [7611, 9488, 3459]
+        mal-1  invalid           [9983, 6262, 3424]
+        lab-1  valid, in quorum  [7611, 9488, 3459]
+        ann-1  valid, in quorum  [7611, 9484, 3461]  asked because results conflict
+
+      Host   Kind    Record  Valid  Invalid  Credit
+      lab-1  honest  good        2        0      20
+      mal-1  cheat   poor        0        1       0
+      ann-1  honest  good        2        0      20
+
+      Jobs:     2 accepted (0 wrong), 0 undecided
+      Uploads:  5 stored, 3 ignored as repeats
+      Messages: 56 sent, 5 lost, 9 duplicated
+      Crashes:  0 of the validator, 0 of hosts
+      Trusted:  lab, in 2 of the quorums
+      Checks:   on 1 of the jobs, failed by 0 of the results
+      Banned:   0 of the owners
+      Suspect:  0 of the answers (0 wrong)
+
+      """
+  })
+}
+
+test "an owner from the default mix can be trusted" with scenarios {
+  options = "--loss 100 --quorum 3 --trust bob --jobs 1"
+  with_tool(() => {
+    expect output_of(options) == """
+      Job 1: undecided when the run gave up
+
+      Host   Kind     Record  Valid  Invalid  Credit
+      ann-1  honest   good        0        0       0
+      ann-2  honest   good        0        0       0
+      bob-1  honest   good        0        0       0
+      cy-1   slow     good        0        0       0
+      dee-1  faulty   good        0        0       0
+      eve-1  quitter  good        0        0       0
+      mal-1  cheat    good        0        0       0
+      mal-2  cheat    good        0        0       0
+
+      Jobs:     0 accepted (0 wrong), 1 undecided
+      Uploads:  0 stored, 0 ignored as repeats
+      Messages: 14408 sent, 14408 lost, 0 duplicated
+      Crashes:  0 of the validator, 0 of hosts
+      Trusted:  bob, in 0 of the quorums
+      Gave up:  on 1 of the jobs, and on 0 of the assignments
+
+      """
   })
 }

@@ -1,7 +1,7 @@
 // The text that the command prints. Jobs are numbered from 1 in it.
 import unicode
 import ./ledger { JobId, Ledger, Reason }
-import ./quorum { HostId }
+import ./quorum { HostId, OwnerId }
 import ./roster { Roster }
 import ./scheduler
 import ./scores { matches }
@@ -19,20 +19,21 @@ table describe(reason: Reason) -> Str {
 }
 
 // Gives the verdicts on each job, then the hosts' credit, the run's totals, and any work that it
-// gave up on. `names` has the name of each host.
-pub fn write<E>(scenario: Scenario, names: [Text], outcome: Outcome, add: fn([u8]) fails E) {
+// gave up on.
+pub fn write<E>(scenario: Scenario, roster: Roster, outcome: Outcome, add: fn([u8]) fails E) {
   left = WorkLeft.new(scenario.machines, outcome.ledger)
   for id in 0..scenario.job_count {
     add(
       "Job {id + 1}: {conclusion(scenario, outcome.ledger, left, id)}{label(outcome.ledger, id)}\n"
     )
-    add(verdicts(names, outcome.ledger, id))
+    add(verdicts(roster.names, outcome.ledger, id))
     add("\n")
   }
 
-  add(credits(scenario, names, outcome.ledger))
+  add(credits(scenario, roster.names, outcome.ledger))
   add("\n")
   add(totals(scenario, outcome))
+  if scenario.rules.trusted is some(owner) { add(trusted_line(roster, outcome.ledger, owner)) }
   if scenario.check_spacing > 0 { add(check_totals(scenario, outcome.ledger)) }
   if gave_up_line(left) is some(line) { add(line) }
 }
@@ -117,6 +118,14 @@ fn totals(scenario: Scenario, outcome: Outcome) -> Text {
     Crashes:  {tally.validator_crashes} of the validator, {tally.host_crashes} of hosts
 
     """
+}
+
+fn trusted_line(roster: Roster, ledger: Ledger, owner: OwnerId) -> Text {
+  quorums = ledger.jobs.count(job => {
+    job.accepted is some(accepted) and accepted.quorum.any(ballot => ballot.owner == owner)
+  })
+
+  "Trusted:  {roster.owner_names[owner]}, in {quorums} of the quorums\n"
 }
 
 fn check_totals(scenario: Scenario, ledger: Ledger) -> Text {

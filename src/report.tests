@@ -1,17 +1,21 @@
-import ./auditor { Auditor, harsh_scenario, random_scenario, with_checks, within }
+import ./auditor { Auditor, harsh_scenario, random_scenario, with_checks, with_trust, within }
 import ./ledger { Assignment }
 import ./network { Traffic }
 import ./quorum { Rules }
 import ./simulation { Faults, Machine, Tally }
 
-fn names_for(scenario: Scenario) -> List<Text> {
-  List.filled_by(scenario.machines.size, id => "host{id}")
+fn roster_for(scenario: Scenario) -> Roster {
+  Roster {
+    machines: scenario.machines,
+    names: List.filled_by(scenario.machines.size, id => "host{id}"),
+    owner_names: List.filled_by(scenario.machines.size, owner => "owner{owner}"),
+  }
 }
 
 // The report's lines, with one space between words. test/traced.out shows how they line up.
 fn printed(scenario: Scenario, outcome: Outcome) -> List<Text> {
   var output = List<u8>()
-  write(scenario, names_for(scenario), outcome, piece => output.extend(piece))
+  write(scenario, roster_for(scenario), outcome, piece => output.extend(piece))
   text = output.utf8() else panic("a report is text")
   text.lines().map(line => line.words().list().join(" "))
 }
@@ -99,6 +103,11 @@ fn due_report(audit: Auditor, events: [Event], traffic: Traffic) -> List<Text> {
   lines.push("Uploads: {audit.results.size} stored, {repeats} ignored as repeats")
   lines.push("Messages: {traffic.sent} sent, {traffic.lost} lost, {traffic.duplicated} duplicated")
   lines.push("Crashes: {crashes} of the validator, {host_crashes} of hosts")
+  if scenario.rules.trusted is some(owner) {
+    quorums = audit.in_quorum.count(key => audit.is_trusted(key.1))
+    lines.push("Trusted: owner{owner}, in {quorums} of the quorums")
+  }
+
   if scenario.check_spacing > 0 {
     checks = scenario.job_count.ceil_div(scenario.check_spacing)
     lines.push("Checks: on {checks} of the jobs, failed by {audit.failed.size} of the results")
@@ -149,6 +158,10 @@ test "the report says what happened in any run with checks" (seed: u64) {
 
 test "the report says what happened in a run with checks that may not finish" (seed: u64) {
   _ = checked_report(with_checks(harsh_scenario(seed)))
+}
+
+test "the report says what happened in any run with a trusted owner" (seed: u64) {
+  _ = checked_report(with_trust(each(random_scenario(seed), harsh_scenario(seed))))
 }
 
 test "the report says what happened in runs that give up in every way" {
