@@ -338,7 +338,8 @@ fn check_events(ledger: Ledger, job_id: JobId, id: HostId) -> List<Event> {
 fn World.maybe_crash_validator(edit self) {
   if @is_crash_coming { return }
   crashes_left = @scenario.faults.validator_crashes - @tally.validator_crashes
-  uploads_needed = @scenario.job_count * min(Int(@scenario.rules.quorum), @hosts.size)
+  smallest_quorum = Int(@scenario.rules.quorum) - Int(@scenario.rules.trusted is not none)
+  uploads_needed = @scenario.job_count * min(smallest_quorum, @hosts.size)
   if @rng.below(max(uploads_needed - @uploads_saved, 1)) >= crashes_left { return }
   @is_crash_coming = true
   @agenda.add(@random_delay(sync_time * 2), :crash_validator)

@@ -103,6 +103,17 @@ test "the faults really happen, and a seed repeats its run" {
   expect outcome_of(scenario) == outcome
 }
 
+test "a run that trust shortens still has all of its crashes" {
+  machines: List<(OwnerId, Behavior)> = [(0, :honest), (0, :honest), (1, :honest), (2, :honest)]
+  outcome = outcome_of(Scenario {
+    ..scenario_of(u64(each(1..6)), machines),
+    rules: Rules { quorum: 3, tolerance: 5, score_count: 3, trusted: 0 },
+    job_count: 100,
+  })
+
+  expect outcome.tally.validator_crashes == 4
+}
+
 test "messages are lost and repeated at the rates that the scenario gives" {
   machines: List<(OwnerId, Behavior)> = [(0, :honest), (1, :honest)]
   repeating = outcome_of(scenario_of(1, machines, Faults { duplicates: 100 })).traffic
