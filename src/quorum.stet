@@ -33,6 +33,9 @@ pub fn Rules.weight(self, owner: OwnerId) -> Int {
 
 // Trust does nothing for a poor record, which doubled would have as much say as a good one.
 pub fn Rules.votes(self, owner: OwnerId, standing: Standing) -> Int {
+  // Whoever owns the two hosts, one with a poor record has less say than one with a good record.
+  claim if standing == :poor { result < Standing.good.votes } else { result >= Standing.good.votes }
+
   if standing == :good { @weight(owner) * standing.votes } else { standing.votes }
 }
 
@@ -47,6 +50,8 @@ pub fn Rules.confirms(self, a: Ballot, b: Ballot) -> Bool {
 }
 
 pub fn Rules.total_votes(self, group: [Ballot]) -> Int {
+  claim (result >= @votes_needed()) == are_enough(group, self)
+
   group.sum(ballot => @votes(ballot.owner, ballot.standing))
 }
 
@@ -112,4 +117,24 @@ pub proof fn quorum_has_an_outsider(group: [Ballot], rules: Rules, plotters: [Ow
   if every ballot in group { plotters.has(ballot.owner) } {
     pigeonhole(group, ballot => ballot.owner, plotters)
   }
+}
+
+// However many machines they run, the trusted owner never settles a job alone.
+pub proof fn the_trusted_need_company(group: [Ballot], rules: Rules, trusted: OwnerId) {
+  require form_quorum(group, rules), rules.trusted == trusted
+  claim any ballot in group { ballot.owner != trusted }
+
+  quorum_has_an_outsider(group, rules, [trusted])
+}
+
+// Trust makes it no easier and no harder for a group that has none of the trusted owner's hosts.
+pub proof fn others_take_as_much(group: [Ballot], rules: Rules) {
+  require every ballot in group { rules.trusted != ballot.owner }
+  claim form_quorum(group, rules) == form_quorum(group, Rules { ..rules, trusted: none })
+}
+
+// At most one result in a quorum counts as two, so trust saves one host and no more.
+pub proof fn only_one_is_doubled(group: [Ballot], rules: Rules) {
+  require agree_independently(group, rules.tolerance)
+  claim doubled(group, rules) <= 1
 }
