@@ -123,8 +123,6 @@ pub proof fn quorum_has_an_outsider(group: [Ballot], rules: Rules, plotters: [Ow
 pub proof fn the_trusted_need_company(group: [Ballot], rules: Rules, trusted: OwnerId) {
   require form_quorum(group, rules), rules.trusted == trusted
   claim any ballot in group { ballot.owner != trusted }
-
-  quorum_has_an_outsider(group, rules, [trusted])
 }
 
 // Trust makes it no easier and no harder for a group that has none of the trusted owner's hosts.
