@@ -21,6 +21,8 @@ for count in 2 20 200 400; do
   check_run "$count" honest 1 --jobs 1 --quorum "$count" mal:cheat
   check_run "$count" slow 1 --jobs 1 --quorum "$count"
   check_run "$count" cheat 0 --jobs 1
+  check_run "$count" honest 1 --jobs 1 --quorum $((count + 1)) --trust o1
+  check_run "$count" honest 0 --jobs 1 --quorum $((count + 1)) --trust lab lab:cheat
   for each_kind in honest faulty colluder quitter; do
     check_run "$count" "$each_kind" 0 --jobs 1 --quorum $((count + 1))
   done

@@ -38,3 +38,9 @@ check_bans() {
 check_bans 70 30 --jobs 10000 --check 10
 grep -qF '10000 accepted (53 wrong)' out || { echo "README.md has other totals:"; tail -7 out; exit 1; }
 check_bans 300 700 --jobs 50000 --check 10 --crashes 20
+
+lab="lab:honest lab:honest lab:honest lab:honest $(seq -f 'a%g:honest' 4)"
+check_run 10000 --quorum 3 --trust lab $lab
+grep -qF '23888 stored' out && grep -qF 'lab, in 9645 of' out ||
+  { echo "README.md has other totals:"; tail -5 out; exit 1; }
+check_run 100000 --quorum 3 --trust lab --crashes 10 --check 10 $lab
