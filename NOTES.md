@@ -65,6 +65,7 @@
   its verdicts and their credit stand.
 - After a ban, the open jobs are weighed again at once, from the lowest number up.
 - An owner gets at most two copies of a job in any minute.
+- If `--trust` is given more than once, the last one counts, as with the other options.
 - The validator knows each host's real owner, and which host a message came from.
 - An owner's name has only the letters a to z and digits, so that it has one spelling.
 - A host has one chance to crash each time that it starts work. It then hears nothing for 20 seconds.

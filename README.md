@@ -65,6 +65,27 @@ What checks can't do:
 - **One faulty machine can get its owner banned,** and the owner's honest machines with it. Answers
   that they helped to settle are then suspect, even if they're right.
 
+## A trusted owner
+With `--trust OWNER`, a result from one of that owner's hosts counts as two of the `--quorum` results
+that a job needs. With `--quorum 3`, one volunteer's matching result then settles the job, and with
+`--quorum 4` it takes two. It counts the same in whether a job needs another result, and in the reason.
+
+    hosts="lab:honest lab:honest lab:honest lab:honest $(seq -f 'a%g:honest' 4)"
+    tmp/main --jobs 10000 --quorum 3 $hosts              # 39,920 results are stored
+    tmp/main --jobs 10000 --quorum 3 --trust lab $hosts  # 23,888 are
+
+After `Crashes:`, the second report counts the accepted jobs with one of the lab's hosts in their quorum:
+
+    Trusted:  lab, in 9645 of the quorums
+
+`--trust` needs a `--quorum` of at least 3, and an owner who has a host in the run. Jobs still go to
+the first host that asks, and volunteers can settle one without the trusted owner. The answer needn't
+be that owner's, and their results earn the usual credit.
+- **A trusted host with a poor record counts for half of one result,** like any other, until its
+  record recovers. The owner's other hosts still count as two. Checks and bans apply to them all.
+- **A bad trusted host needs one accomplice fewer.** With `--quorum 3`, it and one colluder can get a
+  wrong answer accepted.
+
 ## Practical limits
 Nothing stops the options from asking for more time or memory than there is. Times vary by machine.
 - A run of 100,000 jobs takes about 4 seconds and 240 MB, and a million take ten times as much.
@@ -96,9 +117,13 @@ panic, or running out of memory.
 
 **The ledger,** whatever hosts upload:
 - Every accepted answer is a result from its quorum. Every pair in that quorum matches directly, and
-  comes from different owners. So fewer owners than a quorum can't settle a job among themselves.
-- A quorum has at least the set number of hosts, and a host whose record was poor at the time counts
-  for half.
+  comes from different owners. So fewer owners than a quorum can't settle a job among themselves,
+  counting a trusted owner as two.
+- A quorum's hosts count for at least the set number. One whose record was poor at the time counts
+  for half, whoever owns it. Otherwise a trusted owner's counts as two, and anyone else's as one.
+- However many machines they run, the trusted owner never settles a job alone. A group that has none
+  of their hosts is a quorum exactly when it would be without `--trust`. That the ledger is given the
+  owner whom `--trust` names is only tested.
 - An open job takes every real quorum that's proposed to it, unless it has a failed result or a
   banned owner. It stores just those hosts, and the first one's result is the answer. Finding the
   quorum, and who comes first, are only tested.
@@ -108,7 +133,7 @@ panic, or running out of memory.
 - A result is valid exactly when it matches the accepted answer, and a host's credit is 10 for each
   of its valid assignments, counted once. No verdict is reversed, and no credit is taken back.
 
-The first two hold because the ledger checks each quorum that's proposed to it, on every call.
+The first three hold because the ledger checks each quorum that's proposed to it, on every call.
 
 **Checks and bans,** whatever hosts upload:
 - A result fails exactly when its job is a check, and it has the wrong number of scores or one
@@ -153,12 +178,13 @@ from one message or crash to the next.
 ## What's only tested
 An auditor with its own copy of the rules follows random runs, with crashes and with lost, repeated
 and reordered messages. It also predicts the validator's reply to each of a series of random requests.
-It does both with checks and without.
+It does both with checks and without, and with a trusted owner and without.
 - That a quorum is found whenever there is one, and accepted at once. The search is compared with
   trying every subset.
 - That the answer is the quorum's earliest result from a host with a good record.
 - That the validator asks for a result exactly when a job needs one, and gives the right reason and
   deadline. That a host has one assignment at a time, and an owner at most two copies in a minute.
+- That a trusted result counts as two in whether a job needs another, and in the reason.
 - That no job waits for a banned owner, whose hosts still finish what they hold, and that a reason
   leaves out failed results and banned owners.
 - That the trace shows each failure and each ban once, just after its upload, whatever crashes.
