@@ -115,18 +115,23 @@ If it gave up on anything, the report has one more line at its end:
 The proofs are about calls that return. Apart from comparing two results, they don't rule out a
 panic, or running out of memory.
 
-**The ledger,** whatever hosts upload:
+Most are about the *ledger*, where the validator keeps its assignments, results and answers. They
+take each host's owner as given, so one person who uses two names counts as two owners. It's only
+tested that the command line's owners and options, such as `--trust` and `--check`, reach the ledger,
+and that the report prints what the ledger holds.
+
+**Answers and credit,** whatever hosts upload:
 - Every accepted answer is a result from its quorum. Every pair in that quorum matches directly, and
   comes from different owners. So fewer owners than a quorum can't settle a job among themselves,
   counting a trusted owner as two.
-- A quorum's hosts count for at least the set number. One whose record was poor at the time counts
-  for half, whoever owns it. Otherwise a trusted owner's counts as two, and anyone else's as one.
+- A quorum's results add up to at least `--quorum`. A result counts as one, or as two if it's the
+  trusted owner's. But it counts as half, whoever owns it, if its host's record is poor when the job
+  is settled.
 - However many machines they run, the trusted owner never settles a job alone. A group that has none
-  of their hosts is a quorum exactly when it would be without `--trust`. That the ledger is given the
-  owner whom `--trust` names is only tested.
-- An open job takes every real quorum that's proposed to it, unless it has a failed result or a
-  banned owner. It stores just those hosts, and the first one's result is the answer. Finding the
-  quorum, and who comes first, are only tested.
+  of their hosts is a quorum exactly when it would be without `--trust`.
+- The ledger accepts any quorum that's proposed for an undecided job, unless that quorum has a failed
+  result or a banned owner. Its first result is the answer. That the validator finds and proposes a
+  quorum, and which result it puts first, are only tested.
 - Nothing that the ledger does changes or drops an assignment, a stored result or an accepted answer.
 - An assignment's first upload is taken, however late it is, and a later one changes nothing. It's
   marked late exactly when the job already had its answer.
@@ -137,8 +142,7 @@ The first three hold because the ledger checks each quorum that's proposed to it
 
 **Checks and bans,** whatever hosts upload:
 - A result fails exactly when its job is a check, and it has the wrong number of scores or one
-  further from the truth than the tolerance plus the noise. That the ledger is given the checks and
-  the limits that the options ask for is only tested.
+  further from the truth than the tolerance plus the noise.
 - No failed result is in a quorum, and no check is accepted with a wrong answer.
 - An owner is banned exactly when `--strikes` of their hosts' assignments have failed results. So
   one whose results are all near enough to the truth is never banned. That honest and slow hosts
@@ -152,21 +156,20 @@ proposed to it, on every call.
 
 **Replies and crashes:**
 - The validator acknowledges an upload exactly when it's for one of that host's assignments, and
-  stores the scores of the first one. It stores no result that its host didn't send.
+  stores the scores of the first one. Handling a message never stores a result that wasn't in it.
 - Replaying the validator's journal entries gives the very same ledger, credit included.
 - Entries that were synced read back as they were written, whatever bytes a crash left after them.
-- So a validator that restarts has every assignment, result and accepted answer that it had at its
-  last sync, unchanged, and with them the same verdicts and the credit that they earned. It also upholds
-  every ban that it had then. That holds through any series of messages and crashes, up to the ledger
-  that's read back when a run ends.
+- After any series of messages and crashes, a restart keeps every assignment, result, answer and ban
+  from the last sync, with their verdicts and credit. So does the ledger that the report is made from.
 - Every assignment or acknowledgment that's on its way to a host has been synced.
 
 These stop at the simulated disk, where a crash never damages what was synced. They rely on the
 standard library's claims about its checksum and its encoding, and suppose that a replay has the
 memory to finish. A restart may also add to the ledger, from entries that weren't synced but
-survived, or by settling a job. What it adds is proved to obey the ledger's rules. That it adds
-nothing after a crash that lost nothing is only tested. So is the loop that takes the simulation
-from one message or crash to the next.
+survived, or by settling a job. What it adds is proved to obey the rules above for answers, credit,
+checks and bans. But it's only tested that a restart drops a garbled entry, invents no result, and
+adds nothing after a crash that lost nothing. So is the loop that takes the simulation from one
+message or crash to the next.
 
 **Giving up:**
 - The jobs that a run gave up on, and the number of assignments, are worked out from its final ledger
