@@ -64,3 +64,51 @@ README.md or NOTES.md names each of these but the last, so none is counted as a 
   `--scores`. A full and a closed output.
 - About 400 timed runs, most of 10,000 to 100,000 jobs, with trusted owners of every kind, noise that
   keeps records near the line, one owner with hundreds of machines, and a thousand quitters.
+
+## 2027-01-08, at cedeaba
+A second review, of what the first didn't try. It found no new bug. The code hasn't changed, so the
+two above are still open.
+
+### For the owner to decide
+Each of these follows the rules in NOTES.md, so none is counted as a bug.
+- **Banning the lab can give colluders their good records back.** A ban sets aside the invalid
+  verdicts on suspect answers too, and a trusted lab is in nearly every quorum. In this run, each
+  colluder has had about 70 results judged against the lab's quorums when one faulty machine gets the
+  lab banned. None of those counts any more, and the three settle 12 jobs wrongly before a check
+  catches one of them. No answer was wrong before the ban, and none is without `--check`.
+
+      tmp/main --seed 4533 --jobs 2000 --quorum 3 --trust lab --check 100 --strikes 1 lab:faulty \
+        $(yes lab:honest | head -8) $(seq -f 'a%g:honest' 4) $(seq -f 'm%g:colluder' 3)
+
+- **Checks can be too few to ban a cheat, and no message says so.** With `--seed 188 --jobs 1000
+  --check 500 a:honest b:honest m:colluder n:colluder`, there are two checks, and a ban takes three
+  strikes. The colluders fail both and keep good records. All 977 answers are wrong, and none is
+  suspect. Over 200 seeds, a run averages 439 wrong answers, all unmarked, against 92 with `--check
+  100`, all marked.
+- **A host whose bad results block jobs keeps a perfect record,** since a job with no answer has no
+  verdicts. With `--jobs 1000 --quorum 3 a:honest b:honest c:faulty`, c ends with a good record and no
+  invalid result. 348 jobs stay undecided, and a and b earn nothing for them.
+- **A second name lets the lab settle jobs alone.** With `--jobs 1000 --quorum 3 --trust lab
+  lab:colluder lab2:colluder a:honest b:honest c:honest`, 970 answers are wrong. Without `--trust`,
+  none is. So "never settles a job alone" depends on every lab machine being listed under one name.
+- **Noise just over half the tolerance costs honest hosts their credit and records.** With `--jobs 1000
+  --noise 3 --scores 10 --quorum 3` and four honest owners, one has 92 invalid results and a poor
+  record, and 651 jobs stay undecided. README.md warns only that such noise is slow.
+- **A large quorum of long results takes minutes, even if they all match.** With 90 honest owners,
+  `--jobs 100 --quorum 90 --scores 1000` takes 260 seconds, against 1 with three scores. With 30,
+  `--jobs 1000 --quorum 20 --scores 1000` takes 30. README.md warns only of hundreds of hosts on a job.
+
+### What was tried
+- About 14,000 random traced runs against a new model of the rules, 8,000 of them with 25 to 150
+  hosts, and with quorums of up to 40. It checked that each quorum was accepted at once, and not just
+  by the end, each answer, failure and ban, and every verdict and host in the report. Each report was
+  the same without `--trace`, and with the owners renamed. It found no difference. It didn't check
+  when or why the validator asks for a result, which the first review did.
+- About 4,000 timed runs of 10,000 jobs with 3 to 30 hosts. None took over 9 seconds, and the 24 that
+  were slowest for their size grew no faster than their jobs, up to 100,000. About 4,700 runs of 100
+  jobs with 40 to 90 hosts. Eleven were stopped at 20 seconds: four with large quorums of long
+  results, and seven with a tolerance in the thousands, where README.md says that the search is slow.
+- A million jobs with 8 and with 100 hosts, and 40 million scores in a result. The largest `--jobs`
+  and `--scores`, and a limit on memory, all of which exit with 102.
+- About 40 odd command lines, a read-only output, and a full or closed standard error. The only flaw
+  was in wording: `--quorum 4294967296` is told to be "from 0", though 0 and 1 are refused.
