@@ -1,11 +1,5 @@
 # Notes
 
-## Open questions
-- **Should a trusted owner's host count double while its record is poor?** `--trust` was asked for
-  "any of that owner's hosts", but rule 2 must always hold. Counting as two results, or even as one,
-  such a host would settle a job as easily as a volunteer with a good record. So here it counts for
-  half of one result, like any other poor host, until its record recovers.
-
 ## Rules that must always hold
 1. An answer is accepted only when enough volunteers agree on it: every two of them match directly,
    and no two of them have the same owner.

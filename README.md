@@ -35,7 +35,12 @@ Give each host as OWNER:KIND.
 | quitter | Takes one assignment, and disappears |
 
 As many colluding owners as `--quorum` can get a wrong answer accepted. The validator can't know
-that, but the simulation does, and the report says so.
+that, but the simulation does, and the report says so. Records and credit can be unfair too:
+- **A host that blocks a job keeps a good record,** since a job with no answer has no verdicts. With
+  `--jobs 1000 --quorum 3 a:honest b:honest c:faulty`, 348 jobs stay undecided, and nobody is paid
+  for them, but c has no invalid result.
+- **`--noise` over half of `--tolerance` can cost honest hosts their credit and their records,** since
+  two honest results may then fail to match.
 
 ## Spot checks and bans
 With `--check N`, the validator knows the true scores of jobs 1, 1+N, 1+2N and so on. It hands those
@@ -64,6 +69,8 @@ What checks can't do:
   may not be marked at all.
 - **One faulty machine can get its owner banned,** and the owner's honest machines with it. Answers
   that they helped to settle are then suspect, even if they're right.
+- **A ban may give cheats their good records back.** It sets aside the invalid verdicts on suspect
+  answers as well as the valid ones, even where the answer was right.
 
 ## A trusted owner
 With `--trust OWNER`, a result from one of that owner's hosts counts as two of the `--quorum` results
@@ -85,11 +92,15 @@ be that owner's, and their results earn the usual credit.
   record recovers. The owner's other hosts still count as two. Checks and bans apply to them all.
 - **A bad trusted host needs one accomplice fewer.** With `--quorum 3`, it and one colluder can get a
   wrong answer accepted.
+- **A job may go to many of one owner's machines, though only one can count.** That's so for any
+  owner, trusted or not, who has far more machines than the others.
 
 ## Practical limits
 Nothing stops the options from asking for more time or memory than there is. Times vary by machine.
 - A run of 100,000 jobs takes about 4 seconds and 240 MB, and a million take ten times as much.
   `--scores 1000000` takes 3 seconds and 630 MB. A run that has no memory left exits with 102.
+- Many crashes make a large run slow, since each restart replays the whole journal. `--jobs 100000
+  --crashes 1000` takes 57 seconds, against 4.
 - Checks add little time, and often save some. But banned hosts go on asking for work, so a run is
   slower if bans leave a few hosts to do it all while hundreds wait. With one honest owner and 300
   colluders, 20,000 jobs take about 1 second without checks, and 7 with `--check 10`.
