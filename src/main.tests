@@ -706,3 +706,47 @@ test "an owner from the default mix can be trusted" with scenarios {
       """
   })
 }
+
+// The arguments for hosts of one kind, whose owners are named PREFIX1, PREFIX2 and so on.
+fn crowd(prefix: Str, count: Size, kind: Str) -> Text {
+  List.filled_by(count, at => "{prefix}{at + 1}:{kind}").join(" ")
+}
+
+const overdue_output: [u8] = embed "../test/overdue.out"
+
+test "overdue jobs go out again in order, as their deadlines pass" with scenarios {
+  hosts = "eve:quitter flo:quitter cy:slow ann:honest ann:honest bob:honest"
+  with_tool(() => {
+    expect output_of("--trace --crashes 0 --jobs 4 {hosts}").bytes == overdue_output
+  })
+}
+
+const mixed_output: [u8] = embed "../test/mixed.out"
+
+test "a crowd of every kind shares its jobs, with trust and bans" with scenarios {
+  options = "--crashes 0 --jobs 14 --quorum 3 --trust lab --check 3 --strikes 1"
+  sound = "lab:honest lab:honest lab:honest {crowd("a", 10, "honest")}"
+  unsound = "f1:faulty f2:faulty s1:slow s2:slow {crowd("m", 3, "colluder")} q1:quitter q2:quitter"
+  with_tool(() => {
+    expect output_of("{options} {sound} {unsound}").bytes == mixed_output
+  })
+}
+
+const long_results_output: [u8] = embed "../test/long-results.out"
+
+test "a large quorum is found among spoiled and forged results" with scenarios {
+  options = "--crashes 0 --jobs 2 --quorum 8 --scores 12"
+  hosts = "{crowd("a", 8, "honest")} f1:faulty f2:faulty mal:cheat"
+  with_tool(() => {
+    expect output_of("{options} {hosts}").bytes == long_results_output
+  })
+}
+
+const noisy_output: [u8] = embed "../test/noisy.out"
+
+test "a large quorum is found among results that match only some of the others" with scenarios {
+  options = "--crashes 0 --jobs 3 --quorum 5 --scores 6 --noise 3"
+  with_tool(() => {
+    expect output_of("{options} {crowd("a", 10, "honest")}").bytes == noisy_output
+  })
+}
