@@ -22,6 +22,12 @@ fn expired_count(job: Job, now: Duration) -> Int {
   count
 }
 
+// The next time that one of the job's assignments falls overdue. Until then, time alone can't make
+// it need another result, or give an owner a new share of it.
+pub fn next_deadline(job: Job, now: Duration) -> Duration {
+  job.assignments.value_at(expired_count(job, now)).deadline
+}
+
 // Adds up a number for each host that a job waits for. Each is the first of its owner's to be
 // asked, and still has time, and the owner isn't banned and has uploaded nothing yet. Waiting for
 // an owner's other machines would count that owner twice, or let them hold the job for longer.

@@ -1,6 +1,7 @@
 // The validator's decisions. Each one is an Entry, and replaying the entries restores the validator
 // after a crash.
 import bytes { Bytes }
+import ./backlog { Backlog }
 import ./ledger { Assignment, JobId, Ledger, Project }
 import ./protocol { Reply, Request }
 import ./quorum { HostId }
@@ -17,12 +18,12 @@ pub Entry is Bytes
 
 type HostState {
   unfinished: JobId? = none,  // A host has one assignment at a time.
-  first_open: JobId = 0,  // No earlier job is open to the host, so the search for work starts here.
 }
 
 pub type Validator {
   pub readonly ledger: Ledger,
   hosts: List<HostState>,
+  backlog: Backlog,
   // The votes of each open job's strongest group. The search is too slow to repeat for each
   // request.
   agreed_votes: List<Int>,
@@ -132,7 +133,14 @@ pub fn Validator.recover(project: Project, entries: [Entry]) -> Validator {
   }
 
   agreed_votes = List.filled(project.job_count, 0)
-  var validator = Validator { ledger, hosts, agreed_votes, old_entries: proof_only(entries) }
+  backlog = Backlog.new(hosts.size)
+  var validator = Validator {
+    ledger,
+    hosts,
+    backlog,
+    agreed_votes,
+    old_entries: proof_only(entries),
+  }
 
   // A crash can come between an upload and the acceptance that it led to.
   for id in 0..project.job_count { validator.to_review.push_back(id) }
@@ -169,21 +177,10 @@ fn Validator.find_work(edit self, now: Duration, host: HostId) -> Reply {
   if @hosts[host].unfinished is some(id) { return :work(id) }
   if @ledger.is_banned(host) { return :no_work }
 
-  owner = @ledger.project.owners[host]
-  for id in @hosts[host].first_open..@ledger.jobs.size {
-    if not scheduler.is_open_to(@ledger.jobs[id], host) {
-      if id == @hosts[host].first_open { @hosts[host].first_open += 1 }
-      continue
-    }
-
-    if scheduler.has_had_share(@ledger, id, owner, now) { continue }
-    if not scheduler.needs_more(@ledger, id, @agreed_votes[id], now) { continue }
-    reason = scheduler.reason_to_ask(@ledger, id, now)
-    @decide(:assigned(id, host, Assignment { deadline: now + scheduler.time_allowed, reason }))
-    return :work(id)
-  }
-
-  :no_work
+  id = @backlog.first_for(@ledger, @agreed_votes, host, now) else return :no_work
+  reason = scheduler.reason_to_ask(@ledger, id, now)
+  @decide(:assigned(id, host, Assignment { deadline: now + scheduler.time_allowed, reason }))
+  :work(id)
 }
 
 fn Validator.take_upload(edit self, id: JobId, host: HostId, scores: Scores) -> Reply {
@@ -209,6 +206,7 @@ fn Validator.review_jobs(edit self) {
     group = search.strongest_group(rules, scheduler.ballots(@ledger, id))
     @agreed_votes[id] = rules.total_votes(group)
     if rules.is_quorum(group) { @decide(:accepted(id, group.map(ballot => ballot.host))) }
+    @backlog.reconsider(@ledger, id)
   }
 }
 
@@ -227,11 +225,17 @@ fn Validator.decide(edit self, take entry: Entry) {
     for id, job in @ledger.jobs {
       if job.accepted is none and not job.uploads.is_empty() { @to_review.push_back(id) }
     }
+
+    for state in @hosts {
+      if state.unfinished is some(id) { @backlog.reconsider(@ledger, id) }
+    }
   }
 
-  // When a host's standing changes, so does the weight of its results for other jobs.
+  // When a host's standing changes, so does the weight of its results for other jobs, and of the
+  // one that it's working on.
   for (host, before) in standings {
     if @ledger.standing(host) == before { continue }
+    if @hosts[host].unfinished is some(id) { @backlog.reconsider(@ledger, id) }
     for id, job in @ledger.jobs {
       if job.accepted is none and job.uploads.has(host) { @to_review.push_back(id) }
     }
