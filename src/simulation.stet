@@ -107,6 +107,7 @@ type World {
   rng: Rng,
   network: Network,
   hosts: List<Host>,
+  hosts_gone: Int = 0,
   agenda: Agenda<Action> = Agenda.new(),
   disk: Disk,
   server: Server?,            // This is none while the validator is down.
@@ -200,8 +201,7 @@ fn World.is_over(self) -> Bool {
 
 // Every job has its answer, and no late result is still to come.
 fn World.is_all_done(self) -> Bool {
-  @answers_saved == @scenario.job_count
-    and @assignments_saved == @uploads_saved + @hosts.count(volunteer => volunteer.has_gone())
+  @answers_saved == @scenario.job_count and @assignments_saved == @uploads_saved + @hosts_gone
 }
 
 fn World.perform(edit self, action: Action) {
@@ -253,7 +253,9 @@ fn World.send(edit self, delivery: Action) {
 // If the step moves the host's alarm, the old wake-up stays on the agenda, and the host ignores it.
 fn World.step_host(edit self, id: HostId, step: fn(edit Host)) {
   before = @hosts[id].alarm
+  had_gone = @hosts[id].has_gone()
   step(edit @hosts[id])
+  if @hosts[id].has_gone() and not had_gone { @hosts_gone += 1 }
   if @hosts[id].alarm is some(due) and before != due { @agenda.add(due - @agenda.now, :wake(id)) }
 }
 
