@@ -1,10 +1,11 @@
 // The validator's decisions. Each one is an Entry, and replaying the entries restores the validator
 // after a crash.
 import bytes { Bytes }
+import sorted { SortedSet }
 import ./backlog { Backlog }
 import ./ledger { Assignment, JobId, Ledger, Project }
 import ./protocol { Reply, Request }
-import ./quorum { HostId }
+import ./quorum { HostId, OwnerId, Standing }
 import ./scheduler
 import ./scores { Scores }
 import ./search
@@ -17,7 +18,9 @@ pub type Entry =
 pub Entry is Bytes
 
 type HostState {
-  unfinished: JobId? = none,  // A host has one assignment at a time.
+  unfinished: JobId? = none,   // A host has one assignment at a time.
+  uploaded: List<JobId> = [],  // the open jobs that have its results, and maybe some settled ones
+  standing: Standing = :good,  // as it was when those jobs were last weighed
 }
 
 pub type Validator {
@@ -27,7 +30,9 @@ pub type Validator {
   // The votes of each open job's strongest group. The search is too slow to repeat for each
   // request.
   agreed_votes: List<Int>,
-  to_review: Deque<JobId> = Deque(),  // jobs whose strongest group may have changed
+  // The jobs whose ballots have changed since their last search, and the order to search them in.
+  changed: SortedSet<JobId> = SortedSet.new(),
+  to_review: Deque<JobId> = Deque(),
   pub readonly new_entries: List<Entry> = [],
   pub readonly old_entries: ProofOnly<List<Entry>>,  // those that were replayed, or have been taken
 }
@@ -129,8 +134,10 @@ pub fn Validator.recover(project: Project, entries: [Entry]) -> Validator {
 
     proof replay_keeps(project, entries, at + 1)
     apply(edit ledger, entry)
-    note_unfinished(edit hosts, entry)
+    note_entry(edit hosts, entry)
   }
+
+  for host, edit state in hosts { state.standing = ledger.standing(host) }
 
   agreed_votes = List.filled(project.job_count, 0)
   backlog = Backlog.new(hosts.size)
@@ -143,8 +150,13 @@ pub fn Validator.recover(project: Project, entries: [Entry]) -> Validator {
   }
 
   // A crash can come between an upload and the acceptance that it led to.
-  for id in 0..project.job_count { validator.to_review.push_back(id) }
-  validator.review_jobs()
+  for id in 0..project.job_count {
+    job = validator.ledger.jobs[id]
+    if job.accepted is none and not job.uploads.is_empty() { _ = validator.changed.add(id) }
+  }
+
+  validator.review_from_lowest()
+  validator.review_queued()
   validator
 }
 
@@ -191,55 +203,93 @@ fn Validator.take_upload(edit self, id: JobId, host: HostId, scores: Scores) -> 
   if not job.assignments.has(host) { return :not_yours(id) }
   if job.uploads.has(host) { return :received(id) }
 
+  was_banned = @ledger.is_banned(host)
   @decide(:uploaded(id, host, scores))
-  @to_review.push_back(id)
-  @review_jobs()
+  is_ban = @ledger.is_banned(host) and not was_banned
+  @review_upload(id, if is_ban { @ledger.project.owners[host] } else { none })
   :received(id)
 }
 
-fn Validator.review_jobs(edit self) {
+// `banned` is the result's owner, if it has just got them banned.
+fn Validator.review_upload(edit self, id: JobId, banned: OwnerId?) {
   claim @old_entries == old @old_entries and adds_no_results(old @ledger, @ledger)
 
-  rules = @ledger.project.rules
-  while @to_review.pop_front() is some(id) {
-    if @ledger.jobs[id].accepted is not none { continue }
-    group = search.strongest_group(rules, scheduler.ballots(@ledger, id))
-    @agreed_votes[id] = rules.total_votes(group)
-    if rules.is_quorum(group) { @decide(:accepted(id, group.map(ballot => ballot.host))) }
-    @backlog.reconsider(@ledger, id)
+  _ = @changed.add(id)
+  @to_review.push_back(id)
+  if banned is some(owner) {
+    @reweigh_after_ban(owner)
+    @review_from_lowest()
   }
+
+  @review_queued()
+}
+
+// Gives every open job one turn, from the lowest up. An acceptance can change other jobs, and those
+// that have had their turn then wait in the queue.
+fn Validator.review_from_lowest(edit self) {
+  claim @old_entries == old @old_entries and adds_no_results(old @ledger, @ledger)
+
+  var next: JobId = 0
+  while @changed.iter().at_least(next).first() is some(id) {
+    next = id + 1
+    @review(id)
+  }
+}
+
+fn Validator.review_queued(edit self) {
+  claim @old_entries == old @old_entries and adds_no_results(old @ledger, @ledger)
+
+  while @to_review.pop_front() is some(id) { @review(id) }
+}
+
+// Searches the job again if it has changed, and accepts any quorum that it has.
+fn Validator.review(edit self, id: JobId) {
+  claim @old_entries == old @old_entries and adds_no_results(old @ledger, @ledger)
+
+  if not @changed.remove(id) or @ledger.jobs[id].accepted is not none { return }
+  rules = @ledger.project.rules
+  group = search.strongest_group(rules, scheduler.ballots(@ledger, id))
+  @agreed_votes[id] = rules.total_votes(group)
+  if rules.is_quorum(group) { @decide(:accepted(id, group.map(ballot => ballot.host))) }
+  @backlog.reconsider(@ledger, id)
 }
 
 fn Validator.decide(edit self, take entry: Entry) {
   claim is_applied(@ledger, entry) and @old_entries == old @old_entries
   claim adds_only_its_result(old @ledger, @ledger, entry)
 
-  standings = @hosts_judged_by(entry).map(host => (host, @ledger.standing(host)))
-  ban_count = @ledger.bans.size
   apply(edit @ledger, entry) catch refusal { panic("the ledger refused a decision: {refusal}") }
-  note_unfinished(edit @hosts, entry)
+  note_entry(edit @hosts, entry)
   @new_entries.push(entry)
+  for host in @hosts_judged_by(entry) {
+    if @ledger.standing(host) == @hosts[host].standing { continue }
+    @reweigh(host)
+    for id in @hosts[host].uploaded { @to_review.push_back(id) }
+  }
+}
 
-  // A ban takes an owner's results out of every open job, and can change anyone's standing.
-  if @ledger.bans.size > ban_count {
-    for id, job in @ledger.jobs {
-      if job.accepted is none and not job.uploads.is_empty() { @to_review.push_back(id) }
-    }
+// A ban takes an owner's results out of every open job, and can change anyone's standing.
+fn Validator.reweigh_after_ban(edit self, banned: OwnerId) {
+  claim identical(@ledger, old @ledger) and @old_entries == old @old_entries
 
-    for state in @hosts {
-      if state.unfinished is some(id) { @backlog.reconsider(@ledger, id) }
+  for host in 0..@hosts.size {
+    if @ledger.project.owners[host] == banned or @ledger.standing(host) != @hosts[host].standing {
+      @reweigh(host)
     }
   }
+}
 
-  // When a host's standing changes, so does the weight of its results for other jobs, and of the
-  // one that it's working on.
-  for (host, before) in standings {
-    if @ledger.standing(host) == before { continue }
-    if @hosts[host].unfinished is some(id) { @backlog.reconsider(@ledger, id) }
-    for id, job in @ledger.jobs {
-      if job.accepted is none and job.uploads.has(host) { @to_review.push_back(id) }
-    }
-  }
+// When a host's say changes, so does the weight of its results for the open jobs, and of the one
+// that it's working on.
+fn Validator.reweigh(edit self, host: HostId) {
+  claim identical(@ledger, old @ledger) and @old_entries == old @old_entries
+
+  edit state = @hosts[host]
+  state.standing = @ledger.standing(host)
+  state.uploaded.retain(id => @ledger.jobs[id].accepted is none)
+  state.uploaded.sort()
+  for id in state.uploaded { _ = @changed.add(id) }
+  if state.unfinished is some(id) { @backlog.reconsider(@ledger, id) }
 }
 
 // The hosts whose records the entry could change.
@@ -291,10 +341,13 @@ spec fn adds_only_its_result(before: Ledger, after: Ledger, entry: Entry) -> Boo
   }
 }
 
-fn note_unfinished(edit hosts: List<HostState>, entry: Entry) {
+fn note_entry(edit hosts: List<HostState>, entry: Entry) {
   match entry {
     :assigned(id, host, _) => hosts[host].unfinished = id
-    :uploaded(_, host, _) => hosts[host].unfinished = none
+    :uploaded(id, host, _) => {
+      hosts[host].unfinished = none
+      hosts[host].uploaded.push(id)
+    }
     :accepted(_, _) => {}
   }
 }
