@@ -59,7 +59,8 @@ pub type Ledger {
   set_aside: List<Record>,              // the part of each record that's from suspect answers
   strikes: Map<OwnerId, Size> = Map(),  // how many of each owner's results have failed
   pub readonly bans: Map<OwnerId, Ban> = Map(),
-  answers_end: Size = 0,  // No job from here on has an answer, so a ban needn't look at them.
+  // the answers that a ban of each owner would put in doubt
+  backed: Map<OwnerId, List<JobId>> = Map(),
 }
   claim @jobs.size == @project.job_count and @records.size == @project.owners.size
 
@@ -81,8 +82,7 @@ pub type Ledger {
     is_set_aside(aside, @jobs, @bans, host, @project.rules.tolerance)
   }
 
-  claim @answers_end <= @jobs.size
-  claim every id, job in @jobs { id < @answers_end or job.accepted is none }
+  claim every owner: OwnerId { lists_backed(@backed.get(owner) else [], @jobs, owner) }
 
   // A job is marked exactly when it's a check, and a result exactly when it fails one.
   claim every id, job in @jobs { is_marked(job, id, @project.checks) }
@@ -237,14 +237,8 @@ pub fn Job.verdict(self, host: HostId, tolerance: Tolerance) -> Verdict? {
   if matches(upload.scores, accepted.answer, tolerance) { :valid } else { :invalid }
 }
 
-// Whether the job's answer was taken on the owner's word. A check's is known to be right.
-fn Job.rests_on(self, owner: OwnerId) -> Bool {
-  not @is_check
-    and @accepted is some(accepted)
-    and accepted.quorum.any(ballot => ballot.owner == owner)
-}
-
-// Whether it was taken on the word of any owner who is now banned.
+// Whether the job's answer was taken on the word of an owner who is now banned. A check's is known
+// to be right.
 pub fn Job.is_suspect(self, bans: Map<OwnerId, Ban>) -> Bool {
   claim result == is_in_doubt(self, bans)
 
@@ -266,6 +260,9 @@ pub fn Ledger.new(project: Project) -> Ledger {
 }
 
 pub fn Ledger.is_banned(self, host: HostId) -> Bool { @bans.has(@project.owners[host]) }
+
+// The jobs whose answers were taken on the owner's word.
+pub fn Ledger.backed_by(self, owner: OwnerId) -> [JobId] { @backed.get(owner) else [] }
 
 // Verdicts on suspect answers earn credit, but have no bearing on a host's standing.
 pub fn Ledger.standing(self, host: HostId) -> Standing {
@@ -361,12 +358,13 @@ pub fn Ledger.upload(edit self, id: JobId, host: HostId, scores: Scores) {
   if @strikes[owner] != @project.checks.strike_limit { return }
 
   tolerance = @project.rules.tolerance
-  set_aside_verdicts(edit @set_aside, @jobs[..@answers_end], @bans, owner, tolerance)
+  ids = @backed.get(owner) else []
+  set_aside_verdicts(edit @set_aside, @jobs, ids, @bans, tolerance)
   @bans[owner] = Ban { job: id, host }
   prove every other, aside in @set_aside {
     is_set_aside(aside, @jobs, @bans, other, tolerance)
   } by {
-    doubt_spreads(@jobs, @answers_end, old @bans, @bans, owner, other, tolerance)
+    doubt_spreads(@jobs, ids, old @bans, @bans, owner, other, tolerance)
   }
 }
 
@@ -414,8 +412,8 @@ pub fn Ledger.accept(edit self, id: JobId, hosts: [HostId]) {
   prove identical(quorum, hosts.map(host => ballot_of(self, id, host)))
   if not @project.rules.is_quorum(quorum) { fail Refusal.no_quorum }
 
+  if not @jobs[id].is_check { add_backers(edit @backed, id, quorum) }
   @jobs[id].accepted = Acceptance { answer: quorum[0].scores, quorum }
-  @answers_end = max(@answers_end, id + 1)
   add_verdicts(edit @records, @jobs[id], @project.rules.tolerance)
 }
 
@@ -471,19 +469,33 @@ fn add_verdicts(edit records: List<Record>, job: Job, tolerance: Tolerance) {
   }
 }
 
-// Adds the verdicts on each answer that becomes suspect when `owner` joins those who are banned.
+fn add_backers(edit backed: Map<OwnerId, List<JobId>>, id: JobId, quorum: [Ballot]) {
+  proved require every i in 0..quorum.size {
+    every j in 0..i { quorum[i].owner != quorum[j].owner }
+  }
+
+  claim every owner: OwnerId { is_added_for(owner, old backed, backed, id, quorum) }
+
+  for at, ballot in quorum {
+    invariant every owner: OwnerId { is_added_for(owner, old backed, backed, id, quorum[..at]) }
+
+    backed.get_or_insert(ballot.owner, []).push(id)
+  }
+}
+
+// Adds the verdicts on the answers of these jobs, apart from those that are suspect already.
 fn set_aside_verdicts(
   edit set_aside: List<Record>,
   jobs: [Job],
+  ids: [JobId],
   bans: Map<OwnerId, Ban>,
-  owner: OwnerId,
   tolerance: Tolerance,
 ) {
-  claim has_added(old set_aside, set_aside, jobs, bans, owner, tolerance)
+  claim has_added(old set_aside, set_aside, jobs, ids, bans, tolerance)
 
-  for job in jobs {
-    if job.rests_on(owner) and not job.is_suspect(bans) {
-      add_verdicts(edit set_aside, job, tolerance)
-    }
+  for at, id in ids {
+    invariant has_added(old set_aside, set_aside, jobs, ids[..at], bans, tolerance)
+
+    if not jobs[id].is_suspect(bans) { add_verdicts(edit set_aside, jobs[id], tolerance) }
   }
 }

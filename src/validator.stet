@@ -268,13 +268,18 @@ fn Validator.decide(edit self, take entry: Entry) {
   }
 }
 
-// A ban takes an owner's results out of every open job, and can change anyone's standing.
+// A ban takes an owner's results out of every open job, and sets aside the verdicts on the answers
+// that they backed.
 fn Validator.reweigh_after_ban(edit self, banned: OwnerId) {
   claim identical(@ledger, old @ledger) and @old_entries == old @old_entries
 
   for host in 0..@hosts.size {
-    if @ledger.project.owners[host] == banned or @ledger.standing(host) != @hosts[host].standing {
-      @reweigh(host)
+    if @ledger.project.owners[host] == banned { @reweigh(host) }
+  }
+
+  for id in copy @ledger.backed_by(banned) {
+    for host in @ledger.jobs[id].uploads.keys() {
+      if @ledger.standing(host) != @hosts[host].standing { @reweigh(host) }
     }
   }
 }

@@ -1,65 +1,136 @@
 // Why the verdicts that are set aside are just those on suspect answers.
 part of ledger
 
-// Whether the job's answer isn't suspect yet, and will be if the owner is banned.
-spec fn falls_with(job: Job, owner: OwnerId, bans: Map<OwnerId, Ban>) -> Bool {
+// Whether the job's answer was taken on the owner's word.
+spec fn rests_on(job: Job, owner: OwnerId) -> Bool {
   not job.is_check
     and job.accepted is some(accepted)
-    and (any ballot in accepted.quorum { ballot.owner == owner })
+    and any ballot in accepted.quorum { ballot.owner == owner }
+}
+
+// Whether the list has each job that rests on the owner once, and nothing else.
+spec fn lists_backed(ids: [JobId], jobs: [Job], owner: OwnerId) -> Bool {
+  every id: JobId {
+    ids.count(listed => listed == id) == Int(id < jobs.size and rests_on(jobs[id], owner))
+  }
+}
+
+// Whether the owner's list has gained the job if they're in the quorum, and otherwise nothing.
+spec fn is_added_for(
+  owner: OwnerId,
+  before: Map<OwnerId, List<JobId>>,
+  after: Map<OwnerId, List<JobId>>,
+  id: JobId,
+  quorum: [Ballot],
+) -> Bool {
+  earlier = before.get(owner) else []
+  (after.get(owner) else [])
+    == if quorum.any(ballot => ballot.owner == owner) { earlier + [id] } else { earlier }
+}
+
+// Whether the host has this verdict on the job, and its answer isn't suspect.
+spec fn still_counts(
+  jobs: [Job],
+  id: Int,
+  bans: Map<OwnerId, Ban>,
+  host: Int,
+  verdict: Verdict,
+  tolerance: Int,
+) -> Bool {
+  jobs.get(id) is some(job)
+    and has_verdict(job, host, verdict, tolerance)
     and not is_in_doubt(job, bans)
 }
 
-// Whether each record has gained its host's verdicts on the answers that fall with the owner.
+spec fn has_verdict(job: Job, host: Int, verdict: Verdict, tolerance: Int) -> Bool {
+  if verdict == :valid { is_valid(job, host, tolerance) } else { is_invalid(job, host, tolerance) }
+}
+
+// Whether each record has gained its host's verdicts on those of the jobs that aren't suspect.
 spec fn has_added(
   before: [Record],
   after: [Record],
   jobs: [Job],
+  ids: [JobId],
   bans: Map<OwnerId, Ban>,
-  owner: OwnerId,
   tolerance: Int,
 ) -> Bool {
   after.size == before.size and every host, record in after {
     record.valid
         == before[host].valid
-          + jobs.count(job => is_valid(job, host, tolerance) and falls_with(job, owner, bans))
+          + ids.count(id => still_counts(jobs, id, bans, host, :valid, tolerance))
       and record.invalid
         == before[host].invalid
-          + jobs.count(job => is_invalid(job, host, tolerance) and falls_with(job, owner, bans))
+          + ids.count(id => still_counts(jobs, id, bans, host, :invalid, tolerance))
   }
 }
 
-// After a ban, the suspect answers are those from before, and those that fell with the owner.
+// After a ban, the suspect answers are those from before, and those that rest on the owner.
 proof fn doubt_spreads(
   jobs: [Job],
-  end: Size,
+  ids: [JobId],
   before: Map<OwnerId, Ban>,
   after: Map<OwnerId, Ban>,
   owner: OwnerId,
   host: Int,
   tolerance: Int,
 ) {
-  require end <= jobs.size, every id, job in jobs { id < end or job.accepted is none }
+  require lists_backed(ids, jobs, owner)
   require every other: OwnerId { after.has(other) == (other == owner or before.has(other)) }
   claim jobs.count(job => is_valid(job, host, tolerance) and is_in_doubt(job, after))
     == jobs.count(job => is_valid(job, host, tolerance) and is_in_doubt(job, before))
-      + jobs[..end].count(job => is_valid(job, host, tolerance) and falls_with(job, owner, before))
+      + ids.count(id => still_counts(jobs, id, before, host, :valid, tolerance))
   claim jobs.count(job => is_invalid(job, host, tolerance) and is_in_doubt(job, after))
     == jobs.count(job => is_invalid(job, host, tolerance) and is_in_doubt(job, before))
-      + jobs[..end].count(
-        job => is_invalid(job, host, tolerance) and falls_with(job, owner, before)
-      )
+      + ids.count(id => still_counts(jobs, id, before, host, :invalid, tolerance))
 
-  if jobs.size > 0 {
-    doubt_spreads(
-      jobs[..jobs.size - 1],
-      min(end, jobs.size - 1),
-      before,
-      after,
-      owner,
-      host,
-      tolerance,
-    )
+  doubt_spreads_up_to(jobs, ids, before, after, owner, host, :valid, tolerance, jobs.size)
+  doubt_spreads_up_to(jobs, ids, before, after, owner, host, :invalid, tolerance, jobs.size)
+}
+
+// The same for one verdict, and for the jobs before `end`.
+proof fn doubt_spreads_up_to(
+  jobs: [Job],
+  ids: [JobId],
+  before: Map<OwnerId, Ban>,
+  after: Map<OwnerId, Ban>,
+  owner: OwnerId,
+  host: Int,
+  verdict: Verdict,
+  tolerance: Int,
+  end: Size,
+) {
+  require end <= jobs.size, lists_backed(ids, jobs, owner)
+  require every other: OwnerId { after.has(other) == (other == owner or before.has(other)) }
+  claim jobs[..end].count(
+    job => has_verdict(job, host, verdict, tolerance) and is_in_doubt(job, after)
+  )
+    == jobs[..end].count(
+      job => has_verdict(job, host, verdict, tolerance) and is_in_doubt(job, before)
+    ) + ids.count(id => id < end and still_counts(jobs, id, before, host, verdict, tolerance))
+
+  if end > 0 {
+    doubt_spreads_up_to(jobs, ids, before, after, owner, host, verdict, tolerance, end - 1)
+    one_more_job(jobs, ids, before, host, verdict, tolerance, end - 1)
   }
+}
+
+proof fn one_more_job(
+  jobs: [Job],
+  ids: [JobId],
+  bans: Map<OwnerId, Ban>,
+  host: Int,
+  verdict: Verdict,
+  tolerance: Int,
+  last: Size,
+) {
+  claim ids.count(id => id < last + 1 and still_counts(jobs, id, bans, host, verdict, tolerance))
+    == ids.count(id => id < last and still_counts(jobs, id, bans, host, verdict, tolerance))
+      + if still_counts(jobs, last, bans, host, verdict, tolerance) {
+        ids.count(listed => listed == last)
+      } else {
+        0
+      }
 }
 
 // Each verdict is on an answer that's suspect, or on one that isn't.
