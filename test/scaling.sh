@@ -1,20 +1,23 @@
 #!/bin/sh
-# Runs the built program, $PROGRAM, on a small run and a large one of each shape. A run's time has
-# to follow its traffic, so any work that grows with the crowd, in any part of the program, fails
-# this. It compares processor times on one machine, and so doesn't depend on that machine's speed.
+# Runs the built program, $PROGRAM, on a small run and a large one of each shape. A message has to
+# cost about as much in a large crowd as in a small one, and a long result about as much in a large
+# quorum. This compares processor times on one machine, and so doesn't depend on its speed.
 set -eu
 ulimit -t 120
 
-# A large run fits less well in the processor's caches, which is all that this allows for.
+# A large run fits less well in the processor's caches, and a large quorum has more pairs to compare.
 most_slowdown=5
 failed=0
 
-# Runs the program, and prints the microseconds that it took for each message that was sent.
+# Takes the name of one of the report's totals, and then the arguments. Prints the microseconds that
+# the run took for each thing in that total.
 cost() {
+  total=$1
+  shift
   ("$PROGRAM" "$@" > out && times) > spent || { echo "too slow, or failed" >&2; echo 1000000; return; }
-  messages=$(awk '/^Messages:/ { print $2 }' out)
-  tail -1 spent | awk -F'[ms ]' -v messages="$messages" '{
-    print ($1 * 60 + $2 + $4 * 60 + $5) * 1000000 / messages
+  count=$(awk -v total="$total:" '$1 == total { print $2 }' out)
+  tail -1 spent | awk -F'[ms ]' -v count="$count" '{
+    print ($1 * 60 + $2 + $4 * 60 + $5) * 1000000 / count
   }'
 }
 
@@ -39,8 +42,8 @@ crowd() {
 check_crowd() {
   mix=$1
   shift
-  small=$(cost --jobs 10000 "$@" $(crowd 100 "$mix"))
-  large=$(cost --jobs 50000 "$@" $(crowd 10000 "$mix"))
+  small=$(cost Messages --jobs 10000 "$@" $(crowd 100 "$mix"))
+  large=$(cost Messages --jobs 50000 "$@" $(crowd 10000 "$mix"))
   compare "$mix $*" "$small" "$large"
 }
 
@@ -50,5 +53,20 @@ check_crowd ":honest=20 :faulty=80"
 check_crowd ":honest=70 :colluder=30" --check 10 --strikes 1
 check_crowd "lab:honest=80 :honest=20"
 check_crowd "lab:honest=30 uni:honest=30 :honest=40" --quorum 4 --trust lab
+
+# Takes a mix of 100 hosts, a large quorum, and then options.
+check_quorum() {
+  mix=$1 quorum=$2
+  shift 2
+  small=$(cost Uploads --scores 1000 --jobs 600 --quorum 3 "$@" $(crowd 100 "$mix"))
+  large=$(cost Uploads --scores 1000 --jobs 30 --quorum "$quorum" "$@" $(crowd 100 "$mix"))
+  compare "$mix --quorum $quorum $*" "$small" "$large"
+}
+
+check_quorum ":honest=100" 70
+check_quorum ":honest=100" 101
+check_quorum ":honest=55 :faulty=35 :cheat=10" 60
+check_quorum ":honest=70 :colluder=20 :slow=10" 60 --check 3
+check_quorum "lab:honest=20 :honest=80" 70 --trust lab
 
 exit "$failed"
