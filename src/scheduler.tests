@@ -1,6 +1,6 @@
 import ./ledger { Assignment, Project }
 import ./quorum { Rules }
-import ./search
+import ./search { Search }
 
 const pairs = Rules { quorum: 2, tolerance: 5, score_count: 1 }
 
@@ -18,7 +18,7 @@ fn ledger_with(results: [(HostId, List<Int>?)], rules: Rules = pairs) -> Ledger 
 
 // Why the job needs another result, if it does.
 fn wanted(ledger: Ledger, id: JobId, now: Duration) -> Reason? {
-  group = search.strongest_group(ledger.project.rules, ballots(ledger, id))
+  group = Search.new().strongest_group(ledger.project.rules, ballots(ledger, id))
   if needs_more(ledger, id, ledger.project.rules.total_votes(group), now) {
     reason_to_ask(ledger, id, now)
   } else {

@@ -12,7 +12,7 @@ fn ballots_of(results: [(OwnerId, Int)]) -> List<Ballot> {
 }
 
 fn hosts_found(rules: Rules, ballots: [Ballot]) -> List<Int> {
-  strongest_group(rules, ballots).map(ballot => Int(ballot.host))
+  Search.new().strongest_group(rules, ballots).map(ballot => Int(ballot.host))
 }
 
 test "an early result that matches only part of a quorum doesn't hide it" {
@@ -41,7 +41,7 @@ test "a pair with the trusted owner is found behind a pair without" {
 
 test "many machines of too few owners are ruled out quickly" {
   ballots = ballots_of(List.filled_by(400, host => (Size(host % 20), 7)))
-  expect strongest_group(Rules { ..triples, quorum: 21 }, ballots).size == 20
+  expect Search.new().strongest_group(Rules { ..triples, quorum: 21 }, ballots).size == 20
 }
 
 test "many results that nearly all match are ruled out quickly" {
@@ -59,7 +59,9 @@ test "many results that nearly all match are ruled out quickly" {
     }),
   })
 
-  expect strongest_group(Rules { quorum: 41, tolerance: 5, score_count: 40 }, ballots).size == 40
+  expect Search.new()
+      .strongest_group(Rules { quorum: 41, tolerance: 5, score_count: 40 }, ballots).size
+    == 40
 }
 
 // The votes of a group, or 0 if some pair doesn't match or shares an owner.
@@ -100,7 +102,7 @@ fn found_and_most(rules: Rules, edit rng: random.Rng) -> (Int, Int) {
     most = max(most, model_votes(members, rules))
   }
 
-  found = strongest_group(rules, ballots)
+  found = Search.new().strongest_group(rules, ballots)
   expect found.all(ballot => ballots.has(ballot))
   (model_votes(found, rules), most)
 }
@@ -120,4 +122,17 @@ test "agrees with trying every subset when an owner is trusted" (seed: u64) {
   (found, most) = found_and_most(rules, edit rng)
   needed = 2 * Int(quorum)
   expect if most < needed { found == most } else { found == needed or found == needed + 2 }
+}
+
+// Between searches, results arrive, records change, and bans take results out.
+test "a search that's used again finds what a new one does" (seed: u64) {
+  var rng = random.new(seed), used = Search.new(), ballots = List<Ballot>()
+  rules = Rules { quorum: u32(rng.between(2, 8)), tolerance: rng.between(2, 3), score_count: 2 }
+  for host in 0..20 {
+    scores = List.filled_by(if rng.below(8) == 0 { 1 } else { 2 }, _ => rng.below(5))
+    ballots.push(Ballot { host, owner: rng.below(10), standing: :good, scores })
+    ballots[rng.below(ballots.size)].standing = Standing.all[rng.below(2)]
+    if rng.below(4) == 0 { _ = ballots.remove(rng.below(ballots.size)) }
+    expect used.strongest_group(rules, ballots) == Search.new().strongest_group(rules, ballots)
+  }
 }

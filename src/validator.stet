@@ -8,7 +8,7 @@ import ./protocol { Reply, Request }
 import ./quorum { HostId, OwnerId, Standing }
 import ./scheduler
 import ./scores { Scores }
-import ./search
+import ./search { Search }
 
 pub type Entry =
   | assigned(JobId, HostId, Assignment)
@@ -30,6 +30,7 @@ pub type Validator {
   // The votes of each open job's strongest group. The search is too slow to repeat for each
   // request.
   agreed_votes: List<Int>,
+  searches: Map<JobId, Search> = Map(),  // for the open jobs that have results
   // The jobs whose ballots have changed since their last search, and the order to search them in.
   changed: SortedSet<JobId> = SortedSet.new(),
   to_review: Deque<JobId> = Deque(),
@@ -248,10 +249,15 @@ fn Validator.review(edit self, id: JobId) {
 
   if not @changed.remove(id) or @ledger.jobs[id].accepted is not none { return }
   rules = @ledger.project.rules
-  group = search.strongest_group(rules, scheduler.ballots(@ledger, id))
+  ballots = scheduler.ballots(@ledger, id)
+  group = @searches.get_or_insert(id, Search.new()).strongest_group(rules, ballots)
   @agreed_votes[id] = rules.total_votes(group)
-  if rules.is_quorum(group) { @decide(:accepted(id, group.map(ballot => ballot.host))) }
-  @backlog.reconsider(@ledger, id)
+  if @agreed_votes[id] >= rules.votes_needed() {
+    _ = @searches.swap_remove(id)
+    @decide(:accepted(id, group.map(ballot => ballot.host)))
+  } else {
+    @backlog.reconsider(@ledger, id)
+  }
 }
 
 fn Validator.decide(edit self, take entry: Entry) {

@@ -219,7 +219,7 @@ test "volunteers can outvote a trusted host, which then counts double only once 
 
 fn Validator.check_agreed_votes(self) {
   for id, job in @ledger.jobs {
-    group = search.strongest_group(@ledger.project.rules, scheduler.ballots(@ledger, id))
+    group = Search.new().strongest_group(@ledger.project.rules, scheduler.ballots(@ledger, id))
     expect job.accepted is not none or @agreed_votes[id] == @ledger.project.rules.total_votes(group)
   }
 }
