@@ -17,8 +17,9 @@ pub fn matches(a: [Int], b: [Int], tolerance: Tolerance) -> Bool {
 
   if a.size != b.size { return false }
   for i in 0..a.size {
-    gap = i128(a[i]) - i128(b[i])
-    if gap > tolerance or gap < -tolerance { return false }
+    // Noise makes a difference's sign random, and a branch on it would be several times as slow.
+    gap = u64(i128(max(a[i], b[i])) - i128(min(a[i], b[i])))
+    if gap > u64(tolerance) { return false }
   }
 
   true
