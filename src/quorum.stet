@@ -49,6 +49,24 @@ pub fn Rules.confirms(self, a: Ballot, b: Ballot) -> Bool {
   a.owner != b.owner and matches(a.scores, b.scores, @tolerance)
 }
 
+// Compares the extremes of each score, since a job can have too many results to try every pair.
+pub fn Rules.has_conflict(self, results: [Ballot]) -> Bool {
+  claim result == any a in results {
+    a.scores.size != @score_count
+      or any b in results { not are_close(a.scores, b.scores, @tolerance) }
+  }
+
+  if results.any(ballot => not @is_well_formed(ballot.scores)) { return true }
+  for at in 0..@score_count {
+    lowest = results.min_by(ballot => ballot.scores[at]) else return false
+    if results.any(ballot => i128(ballot.scores[at]) - lowest.scores[at] > @tolerance) {
+      return true
+    }
+  }
+
+  false
+}
+
 pub fn Rules.total_votes(self, group: [Ballot]) -> Int {
   claim (result >= @votes_needed()) == are_enough(group, self)
 
@@ -96,15 +114,10 @@ pub fn Rules.is_quorum(self, group: [Ballot]) -> Bool {
   }
 
   for i, ballot in group {
-    invariant agree_independently(group[..i], @tolerance)
-
-    if not @is_well_formed(ballot.scores) { return false }
-    for j in 0..i {
-      if not @confirms(group[j], ballot) { return false }
-    }
+    if group[..i].any(earlier => earlier.owner == ballot.owner) { return false }
   }
 
-  @total_votes(group) >= @votes_needed()
+  not @has_conflict(group) and @total_votes(group) >= @votes_needed()
 }
 
 // However many machines they run, fewer owners than a quorum can't settle a job among themselves.

@@ -1,7 +1,6 @@
 // When a job needs another result, and which hosts may be asked for it.
 import ./ledger { Job, JobId, Ledger, Project, Reason }
-import ./quorum { Ballot, HostId, OwnerId, Rules }
-import ./scores { are_close }
+import ./quorum { Ballot, HostId, OwnerId }
 
 // How long a host has before the validator stops counting on it. A later result is still taken.
 pub const time_allowed = 1m
@@ -76,27 +75,9 @@ pub fn reason_to_ask(ledger: Ledger, id: JobId, now: Duration) -> Reason {
   if counted_on < rules.quorum { return :overdue }
 
   uploaded = ballots(ledger, id)
-  if has_conflict(rules, uploaded) { return :conflict }
+  if rules.has_conflict(uploaded) { return :conflict }
   owners = Set.of(uploaded.map(ballot => ballot.owner))
   if owners.size < uploaded.size { :shared_owner } else { :poor_record }
-}
-
-// Compares the extremes of each score, since a job can have too many results to try every pair.
-fn has_conflict(rules: Rules, results: [Ballot]) -> Bool {
-  claim result == any a in results {
-    a.scores.size != rules.score_count
-      or any b in results { not are_close(a.scores, b.scores, rules.tolerance) }
-  }
-
-  if results.any(ballot => not rules.is_well_formed(ballot.scores)) { return true }
-  for at in 0..rules.score_count {
-    lowest = results.min_by(ballot => ballot.scores[at]) else return false
-    if results.any(ballot => i128(ballot.scores[at]) - lowest.scores[at] > rules.tolerance) {
-      return true
-    }
-  }
-
-  false
 }
 
 // Once this is false, it stays false.
