@@ -1,5 +1,5 @@
 // Looks for a quorum among a job's results. The search only proposes a group: the ledger checks it.
-import ./quorum { Ballot, HostId, Rules }
+import ./quorum { Ballot, HostId, OwnerId, Rules }
 
 // What the searches of one job have learned. A job is searched after each upload, and long results
 // are slow to compare, so no two are compared twice. A host's result for a job never changes.
@@ -9,7 +9,7 @@ pub type Search {
 }
 
 // Stands in for a ballot, whose scores are slow to copy. `at` is its position among the ballots.
-data Candidate { at: Size, place: Size, votes: Int }
+data Candidate { at: Size, place: Size, owner: OwnerId, votes: Int }
 
 pub fn Search.new() -> Search { Search {} }
 
@@ -23,7 +23,7 @@ pub fn Search.strongest_group(edit self, rules: Rules, ballots: [Ballot]) -> Lis
   for at, ballot in ballots {
     if not rules.is_well_formed(ballot.scores) { continue }
     votes = rules.votes(ballot.owner, ballot.standing)
-    candidates.push(Candidate { at, place: @place_of(ballot.host), votes })
+    candidates.push(Candidate { at, place: @place_of(ballot.host), owner: ballot.owner, votes })
   }
 
   candidates.sort_by(candidate => -ballots[candidate.at].standing.votes)
@@ -42,6 +42,7 @@ fn Search.place_of(edit self, host: HostId) -> Size {
 }
 
 fn Search.confirms(edit self, rules: Rules, ballots: [Ballot], a: Candidate, b: Candidate) -> Bool {
+  if a.owner == b.owner { return false }  // This is quicker than looking it up.
   later = max(a.place, b.place)
   pair = later * (later - 1) / 2 + min(a.place, b.place)
   if @confirmed[pair] is some(known) { return known }
