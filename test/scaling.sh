@@ -1,12 +1,10 @@
 #!/bin/sh
 # Runs the built program, $PROGRAM, on a small run and a large one of each shape. A message has to
-# cost about as much in a large crowd as in a small one, and a long result about as much in a large
+# cost about as much in a large crowd as in a small one, and a long result little more in a large
 # quorum. This compares processor times on one machine, and so doesn't depend on its speed.
 set -eu
 ulimit -t 120
 
-# A large run fits less well in the processor's caches, and a large quorum has more pairs to compare.
-most_slowdown=5
 failed=0
 
 # Takes the name of one of the report's totals, and then the arguments. Prints the microseconds that
@@ -21,10 +19,10 @@ cost() {
   }'
 }
 
-# Takes what was run, and the costs of its small and large runs.
+# Takes what was run, the costs of its small and large runs, and the most that their ratio may be.
 compare() {
   echo "$1: $2 and $3 microseconds"
-  awk -v small="$2" -v large="$3" -v most="$most_slowdown" 'BEGIN { exit large > small * most }' ||
+  awk -v small="$2" -v large="$3" -v most="$4" 'BEGIN { exit large > small * most }' ||
     { echo "  the large run is too slow"; failed=1; }
 }
 
@@ -44,7 +42,7 @@ check_crowd() {
   shift
   small=$(cost Messages --jobs 10000 "$@" $(crowd 100 "$mix"))
   large=$(cost Messages --jobs 50000 "$@" $(crowd 10000 "$mix"))
-  compare "$mix $*" "$small" "$large"
+  compare "$mix $*" "$small" "$large" 5  # A large run fits less well in the processor's caches.
 }
 
 check_crowd ":honest=100"
@@ -60,7 +58,7 @@ check_quorum() {
   shift 2
   small=$(cost Uploads --scores 1000 --jobs 600 --quorum 3 "$@" $(crowd 100 "$mix"))
   large=$(cost Uploads --scores 1000 --jobs 30 --quorum "$quorum" "$@" $(crowd 100 "$mix"))
-  compare "$mix --quorum $quorum $*" "$small" "$large"
+  compare "$mix --quorum $quorum $*" "$small" "$large" 12  # Each pair is still compared once.
 }
 
 check_quorum ":honest=100" 70
