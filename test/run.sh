@@ -27,3 +27,8 @@ code=0
 "$PROGRAM" ann:lazy 2> err || code=$?
 [ "$code" = 2 ] || { echo "expected exit code 2, but got $code"; exit 1; }
 expect_text err 'the kinds are'
+
+code=0
+"$PROGRAM" --help > /dev/full 2> err || code=$?
+[ "$code" = 3 ] || { echo "expected exit code 3, but got $code"; exit 1; }
+expect_text err 'the output is incomplete'
