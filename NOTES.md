@@ -67,4 +67,5 @@
   that are still open then count as undecided, whether or not the run gave up on them.
 - The options get no upper limits to save time or memory. README.md gives the practical ones.
 - The command exits with 0 whatever the verdicts are, with 2 for a mistake in its command line, with
-  3 if it can't write its output, and with 102 if it runs out of memory.
+  3 if it can't write its output, and with 102 if it runs out of memory. Output includes the help,
+  and a pipe whose reader has gone, as after `| head`, is one that can't be written.

@@ -2,9 +2,9 @@
 //
 // Simulates a volunteer project, and prints the verdicts and the credit that each host earned.
 import cli
-import io
 import ./checks { StrikeLimit }
 import ./network { Percent }
+import ./output
 import ./quorum { OwnerId, QuorumSize, Rules, min_quorum_with_trust }
 import ./report
 import ./roster { Roster }
@@ -65,7 +65,11 @@ fn Options.scenario(self, roster: Roster, trusted: OwnerId?) -> Scenario {
 }
 
 fn main() -> u8 {
-  options = cli.read<Options>("validator") catch e { return cli.report(e) }
+  options = cli.read<Options>("validator", prints_help: false) catch e {
+    if e.reason != :help { return cli.report(e) }
+    return output.write(add => for line in e.help { add("{line.unquoted()}\n") })
+  }
+
   words = if options.hosts.is_empty() { default_hosts } else { options.hosts }
   roster = Roster.parse(words) catch e {
     return cli.report(cli.invalid("validator", "{e.word}: {e.problem.message}"))
@@ -78,16 +82,12 @@ fn main() -> u8 {
   }
 
   scenario = options.scenario(roster, trusted)
-  io.with_stdout(add => {
+  output.write(add => {
     outcome = simulation.run(scenario, (now, event) => {
       if options.trace and report.trace_line(roster, now, event) is some(line) { add(line) }
     })
 
     if options.trace { add("\n") }
     report.write(scenario, roster, outcome, add)
-  }) catch e {
-    return io.report(3, "validator: the output is incomplete: {e}")
-  }
-
-  0
+  })
 }

@@ -750,3 +750,14 @@ test "a large quorum is found among results that match only some of the others" 
     expect output_of("{options} {crowd("a", 10, "honest")}").bytes == noisy_output
   })
 }
+
+test "help lists the options, and exits with 0" with scenarios {
+  with_tool(() => {
+    help = output_of(each("--help", "-h"))
+    expect help.starts_with("usage: validator [options] [OWNER:KIND...]\nSimulates ")
+    expect help.contains(
+      "\n  --jobs N          how many jobs to fold (at least 1) (8 by default)\n"
+    )
+    expect help.ends_with("\n  -h, --help\n")
+  })
+}
