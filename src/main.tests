@@ -131,6 +131,21 @@ test "a mistake in the command line exits with 2" with scenarios {
   })
 }
 
+test "a refused number isn't told that 0 would do" with scenarios {
+  (arguments, option) = each(
+    ("--quorum 4294967296", "--quorum"),
+    ("--jobs -1", "--jobs"),
+    ("--scores -1", "--scores"),
+    ("--check 1 --strikes -1", "--strikes"),
+  )
+
+  with_tool(() => {
+    finished = run_command(arguments)
+    expect finished.exit_code == 2 and finished.stdout == "" and finished.stderr.contains(option)
+    expect not finished.stderr.contains("from 0")
+  })
+}
+
 const traced_output: [u8] = embed "../test/traced.out"
 
 test "a trace tells the story, and leaves the report as it was" with scenarios {
