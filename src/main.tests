@@ -146,6 +146,47 @@ test "a refused number isn't told that 0 would do" with scenarios {
   })
 }
 
+// Each option that takes a number, with the least and the most that it accepts.
+fn each_range() -> (Str, i128, i128) {
+  most: i128 = 4_294_967_295
+  each(
+    ("--seed", i128(0), i128(u64.max_value())),
+    ("--jobs", 1, most),
+    ("--scores", 1, most),
+    ("--quorum", 2, most),
+    ("--tolerance", 0, most),
+    ("--noise", 0, most),
+    ("--check", 0, most),
+    ("--strikes", 1, most),
+    ("--loss", 0, 100),
+    ("--duplicates", 0, 100),
+    ("--host-crashes", 0, 100),
+    ("--crashes", 0, most),
+  )
+}
+
+test "each option takes just its range, and a refusal gives no limit but the true ones" (
+  distance: u64,
+) {
+  (option, least, most) = each_range()
+  for accepted in [least, most] {
+    expect cli.parse<Options>("validator", [option, "{accepted}"]) succeeds
+  }
+
+  for refused in [least - 1, most + 1, least - 1 - distance, most + 1 + distance] {
+    message = refusal_of(option, "{refused}")
+    expect message.contains(option)
+    for word in message.words() {
+      if word[0].is_digit() { expect word == "{least}" or word == "{most}" }
+    }
+  }
+}
+
+fn refusal_of(option: Str, number: Str) -> Text {
+  _ = cli.parse<Options>("validator", [option, number]) catch e { return "{e}" }
+  "accepted"
+}
+
 const traced_output: [u8] = embed "../test/traced.out"
 
 test "a trace tells the story, and leaves the report as it was" with scenarios {
