@@ -2,10 +2,9 @@
 //
 // Simulates a volunteer project, and prints the verdicts and the credit that each host earned.
 import cli
-import ./checks { StrikeLimit }
 import ./network { Percent }
 import ./output
-import ./quorum { OwnerId, QuorumSize, Rules, min_quorum_with_trust }
+import ./quorum { OwnerId, Rules, min_quorum_with_trust }
 import ./report
 import ./roster { Roster }
 import ./simulation { Faults, Scenario }
@@ -21,7 +20,11 @@ const default_hosts: List<Text> = [
   "mal:cheat",
 ]
 
-type Count = u32 where it >= 1
+// These are read as Ints, since a number that doesn't fit a u32 is told that it must be "from 0".
+type AtLeastOne = Int where it >= 1
+type AtLeastTwo = Int where it >= 2
+type Count = AtLeastOne where it <= 4_294_967_295, "must be at most 4294967295"
+type OwnerCount = AtLeastTwo where it <= 4_294_967_295, "must be at most 4294967295"
 
 // Simulates volunteers' uploads and crashes, and prints the verdicts and earned credit. Give each
 // host as OWNER:KIND, where KIND is honest, slow, faulty, cheat, colluder or quitter. With no
@@ -31,12 +34,12 @@ data Options {
   seed: u64 = 1,              // the same seed gives the same run
   jobs: Count = 8,            // how many jobs to fold
   scores: Count = 3,          // how many scores a result has
-  quorum: QuorumSize = 2,     // how many owners with good records have to agree
+  quorum: OwnerCount = 2,     // how many owners with good records have to agree
   trust: Text?,               // an owner whose results count as two, if --quorum is 3 or more
   tolerance: u32 = 5,         // how far apart matching scores may be
   noise: u32 = 2,             // how far an honest score may be from the true one
   check: u32 = 0,             // spot-check jobs 1, 1+N, 1+2N and so on, or none if N is 0
-  strikes: StrikeLimit = 3,   // how many failed checks get an owner banned
+  strikes: Count = 3,         // how many failed checks get an owner banned
   loss: Percent = 10,         // percentage of messages that are lost
   duplicates: Percent = 10,   // percentage of the others that arrive twice
   host_crashes: Percent = 5,  // percentage of the times that a host crashes when given work
@@ -49,7 +52,7 @@ Options is cli.Cli { hosts as "OWNER:KIND", trust as "--trust OWNER" }
 fn Options.scenario(self, roster: Roster, trusted: OwnerId?) -> Scenario {
   Scenario {
     seed: @seed,
-    rules: Rules { quorum: @quorum, tolerance: @tolerance, score_count: @scores, trusted },
+    rules: Rules { quorum: u32(@quorum), tolerance: @tolerance, score_count: @scores, trusted },
     job_count: @jobs,
     machines: roster.machines,
     noise: @noise,
@@ -60,7 +63,7 @@ fn Options.scenario(self, roster: Roster, trusted: OwnerId?) -> Scenario {
       validator_crashes: @crashes,
     },
     check_spacing: @check,
-    strike_limit: @strikes,
+    strike_limit: u32(@strikes),
   }
 }
 
