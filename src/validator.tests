@@ -183,6 +183,39 @@ test "a host that recovered by a ban and then goes wrong counts for half again" 
   expect validator.ledger.jobs[3].assignments[4].reason == :poor_record
 }
 
+// The entries that give a job to these hosts, and store one score from each.
+fn results_for(id: JobId, results: [(HostId, Int)]) -> List<Entry> {
+  var entries = List<Entry>()
+  for (host, score) in results {
+    entries.push(:assigned(id, host, Assignment { deadline: 1m, reason: :too_few }))
+    entries.push(:uploaded(id, host, [score]))
+  }
+
+  entries
+}
+
+test "after a ban, each open job has a turn from the lowest up before any has a second" {
+  // Host 2 is outvoted with host 3's help. Host 1 is one valid result short of a good record.
+  var entries = results_for(0, [(2, 7), (3, 900), (4, 900)])
+  entries.push(:accepted(0, [3, 4]))
+  for id in 1..5 {
+    entries.append(results_for(id, [(0, 7), (4, 7), (1, if id == 1 { 900 } else { 7 })]))
+    entries.push(:accepted(id, [0, 4]))
+  }
+
+  // Jobs 6 and 8 wait on host 2's record. Jobs 5 and 7 wait on host 1's, which job 6 will mend.
+  entries.append(results_for(6, [(0, 7), (1, 7), (2, 7)]) + results_for(8, [(2, 7), (4, 7)]))
+  for id in [5, 7] { entries.append(results_for(id, [(1, 7), (4, 7)])) }
+  entries.push(:assigned(9, 3, Assignment { deadline: 1m, reason: :too_few }))
+  var validator = Validator.recover(project_checking(9, 10), entries)
+  expect validator.handle(0s, 3, :upload(9, [900])) == :received(9)
+  accepted = validator.take_entries().filter_map(entry => {
+    if entry is :accepted(id, _) { Int(id) } else { none }
+  })
+
+  expect accepted == [6, 7, 8, 5]
+}
+
 // Hosts 0 and 1 are the trusted owner's.
 fn project_trusting(job_count: Size) -> Project {
   rules = Rules { quorum: 3, tolerance: 5, score_count: 1, trusted: 0 }
