@@ -97,18 +97,24 @@ be that owner's, and their results earn the usual credit.
 
 ## Practical limits
 Nothing stops the options from asking for more time or memory than there is. Times vary by machine.
-- A run of 100,000 jobs takes about 4 seconds and 240 MB, and a million take ten times as much.
-  `--scores 1000000` takes 3 seconds and 630 MB. A run that has no memory left exits with 102.
+- A run of 100,000 jobs takes about 3 seconds and 250 MB, and a million take ten times as much.
+  `--scores 1000000` takes 2 seconds and 630 MB. A run that has no memory left exits with 102.
+- A large crowd adds little. 100,000 jobs take under 1 second with 8 honest hosts, and 2 to 3 with
+  20,000. With `--check 10` and 10,000 hosts of mixed kinds, they take 2.
+- A large quorum of long results that match is quick too. `--jobs 100 --quorum 90 --scores 1000` takes
+  2 seconds with 90 honest owners. So does `--jobs 1000 --quorum 20 --scores 1000` with 30, whether or
+  not a few faulty hosts and cheats join them.
 - Many crashes make a large run slow, since each restart replays the whole journal. `--jobs 100000
-  --crashes 1000` takes 57 seconds, against 4.
+  --crashes 1000` takes 40 to 60 seconds, against 3 or 4.
 - Checks add little time, and often save some. But banned hosts go on asking for work, so a run is
   slower if bans leave a few hosts to do it all while hundreds wait. With one honest owner and 300
-  colluders, 20,000 jobs take about 1 second without checks, and 7 with `--check 10`.
+  colluders, 20,000 jobs take under 1 second without checks, and 6 with `--check 10`.
 - Jobs that hundreds of hosts work on are much slower: twice the hosts can take eight times as long.
+  A job that can't be settled goes to every host, so in a crowd of thousands even one takes minutes.
 - The search for a quorum can take exponential time when many results match some of the others but
-  not all, as honest ones do once `--noise` is over half of `--tolerance`. Even a quorum of 10 can be
-  slow. With 300 honest owners, `--jobs 10 --noise 4 --scores 10 --quorum 12` takes 12 to 16 seconds.
-  A quorum of 8 takes about 1 second, one of 10 about 10, and one of 14 over 30.
+  not all, as honest ones do once `--noise` is over half of `--tolerance`. With 300 honest owners,
+  `--jobs 10 --noise 4 --scores 10` takes 0.1 seconds with a quorum of 8, 1 with a quorum of 10, and
+  over 2 with one of 14.
 
 ## When a run gives up
 A run ends once nothing has been saved for a simulated hour, even if its hosts are still trying.
@@ -194,10 +200,12 @@ An auditor with its own copy of the rules follows random runs, with crashes and 
 and reordered messages. It also predicts the validator's reply to each of a series of random requests.
 It does both with checks and without, and with a trusted owner and without.
 - That a quorum is found whenever there is one, and accepted at once. The search is compared with
-  trying every subset.
+  trying every subset, and one that remembers its comparisons with one that doesn't.
 - That the answer is the quorum's earliest result from a host with a good record.
 - That the validator asks for a result exactly when a job needs one, and gives the right reason and
   deadline. That a host has one assignment at a time, and an owner at most two copies in a minute.
+- That each host is given the first job that needs it. The auditor's runs have up to eight hosts.
+  Those with thousands are only compared with stored checksums.
 - That a trusted result counts as two in whether a job needs another, and in the reason.
 - That no job waits for a banned owner, whose hosts still finish what they hold, and that a reason
   leaves out failed results and banned owners.
@@ -212,14 +220,17 @@ It does both with checks and without, and with a trusted owner and without.
 - That a run stops once its work is done or its quiet hour is up, and neither sooner nor later. It's
   compared with a run that's timed by watching the disk.
 - The hosts, how often they crash, and the simulated network and clock.
+- That a large crowd, or a large quorum of long results, costs little more than a small one.
+- That the command exits with 3 if its help, report or trace can't be written, and that a refused
+  number is given only its true limits.
 
 ## The code
 | In src/ | |
 |-|-|
 | scores, quorum, record, checks, ledger | The rules |
-| search, scheduler, validator | What the validator decides |
+| search, scheduler, backlog, job_set, validator | What the validator decides |
 | server, journal, host, protocol | The nodes, and their messages |
 | agenda, network, disk, folding, simulation | The simulated world |
-| main, roster, report, work_left | The command |
+| main, roster, report, work_left, output | The command |
 | proofs/journal, proofs/ledger | Those modules' longer lemmas. Other proofs are beside their code |
 | auditor.tests | The tests' own copy of the rules |
