@@ -77,6 +77,9 @@ pub fn Server.receive(edit self, edit disk: Disk, now: Duration, host: HostId, r
 
   reply = @validator.handle(now, host, request)
   write_entries(edit @validator, edit disk)
+
+  // Without this step, the proof takes a long search.
+  prove every (other, earlier) in @held { is_recorded(@validator.ledger, other, earlier) }
   @held.push((host, reply))
 }
 
