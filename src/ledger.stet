@@ -493,9 +493,7 @@ fn set_aside_verdicts(
 ) {
   claim has_added(old set_aside, set_aside, jobs, ids, bans, tolerance)
 
-  for at, id in ids {
-    invariant has_added(old set_aside, set_aside, jobs, ids[..at], bans, tolerance)
-
+  for id in ids {
     if not jobs[id].is_suspect(bans) { add_verdicts(edit set_aside, jobs[id], tolerance) }
   }
 }

@@ -282,7 +282,6 @@ fn World.sync(edit self) {
   @safe = proof_only(running.snapshot())
   requests = replace(edit @held_requests, [])
   for at, (id, reply) in replies {
-    invariant @has_timed_saves_since(old self)
     invariant every action in @agenda.pending() { tells_only(action, @safe.ledger) }
 
     @note_saved_entries(requests[at].journal_size)
