@@ -16,7 +16,7 @@ network and disk, crashes them, and prints the verdicts and the credit earned.
     tmp/main --loss 95 --jobs 1000 ann:honest bob:honest # the run gives up
     tmp/main --trace --jobs 1 --crashes 1 --seed 3 ann:honest bob:honest mal:cheat
 
-The last of those prints [test/traced.out](test/traced.out), whose verdicts are:
+The last of those prints [test/reports/traced.out](test/reports/traced.out), whose verdicts are:
 
     Job 1: accepted [1707, 6655, 9450]
       mal-1  invalid           [3660, 5213, 1435]

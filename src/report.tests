@@ -12,7 +12,7 @@ fn roster_for(scenario: Scenario) -> Roster {
   }
 }
 
-// The report's lines, with one space between words. test/traced.out shows how they line up.
+// The report's lines, with one space between words. test/reports/traced.out shows how they line up.
 fn printed(scenario: Scenario, outcome: Outcome) -> List<Text> {
   var output = List<u8>()
   write(scenario, roster_for(scenario), outcome, piece => output.extend(piece))

@@ -1,0 +1,11 @@
+
+Job 1: undecided when the run gave up
+
+Host   Kind   Record  Valid  Invalid  Credit
+mal-1  cheat  good        0        0       0
+
+Jobs:     0 accepted (0 wrong), 1 undecided
+Uploads:  0 stored, 0 ignored as repeats
+Messages: 1801 sent, 1801 lost, 0 duplicated
+Crashes:  0 of the validator, 0 of hosts
+Gave up:  on 1 of the jobs, and on 0 of the assignments
