@@ -122,6 +122,7 @@ test "a mistake in the command line exits with 2" with scenarios {
     ("--quorum 3 --trust bob lab:honest ann:honest", "bob"),
     ("--quorum 3 --trust lab-1 lab:honest ann:honest", "lab-1"),
     ("ann", "write a host as OWNER:KIND"),
+    ("Ann:honest bob:honest", "an owner's name is made of the letters a to z and digits"),
     ("ann:lazy", "the kinds are honest, slow"),
   )
 

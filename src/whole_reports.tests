@@ -36,6 +36,21 @@ test "overdue jobs go out again in order, as their deadlines pass" with scenario
   check_report("overdue", "--trace --crashes 0 --jobs 4", hosts)
 }
 
+test "a trace shows the crashes of the validator and of hosts, which lose no verdict"
+    with scenarios {
+  options = "--trace --seed 1731 --jobs 2 --crashes 3 --host-crashes 30"
+  check_report("crashes-traced", options, "ann:honest bob:honest")
+}
+
+test "late results are judged against the answer, and paid if they match" with scenarios {
+  hosts = "cy:slow mal:cheat mal:cheat ann:honest bob:honest dee:faulty"
+  check_report("late-results", "--seed 480 --jobs 2 --crashes 0", hosts)
+}
+
+test "a poor record calls for a third result, and is still paid for a valid one" with scenarios {
+  check_report("poor-record", "--seed 572 --jobs 3 --crashes 0", "ann:honest bob:honest dee:faulty")
+}
+
 // Giving up
 
 test "a run that gives up says so, on its jobs and in a last line" with scenarios {
@@ -45,6 +60,11 @@ test "a run that gives up says so, on its jobs and in a last line" with scenario
 test "a run gives up on a job that its hosts could never have settled" with scenarios {
   check_report("gave-up-hopeless", "--loss 100 --jobs 3", "eve:quitter cy:slow")
   check_report("gave-up-traced", "--trace --loss 100 --jobs 1 --quorum 4294967295", "mal:cheat")
+}
+
+test "the assignment that a run gave up on is shown with no result" with scenarios {
+  options = "--seed 2 --jobs 1 --crashes 0 --host-crashes 100"
+  check_report("gave-up-assignment", options, "ann:honest bob:honest cy:slow")
 }
 
 test "a run doesn't give up on what only a quitter has left undone" with scenarios {
@@ -70,6 +90,11 @@ test "a failed result that matches the answer is still paid" with scenarios {
   check_report("check-failed-but-paid", options, "mal:cheat ned:cheat oz:cheat")
 }
 
+test "a failed result is pending while a poor record keeps its job undecided" with scenarios {
+  options = "--seed 509 --jobs 4 --crashes 0 --check 1 --strikes 2"
+  check_report("check-pending", options, "ann:honest dee:faulty eve:faulty")
+}
+
 test "the lines about checks come before the one about giving up" with scenarios {
   check_report("check-gave-up", "--loss 100 --check 2 --jobs 3", "ann:honest")
 }
@@ -88,6 +113,12 @@ test "a run whose hosts are all banned leaves its jobs undecided, and doesn't gi
 test "an outvoted host recovers once the answer is suspect" with scenarios {
   options = "--seed 2 --crashes 0 --check 3 --strikes 2 --jobs 8"
   check_report("suspect-recovery", options, "mal:colluder max:colluder ann:honest bob:honest")
+}
+
+test "a ban settles at once a job that waited on an outvoted host" with scenarios {
+  no_faults = "--crashes 0 --loss 0 --duplicates 0 --host-crashes 0"
+  options = "--trace --seed 215 --jobs 4 {no_faults} --check 3 --strikes 2"
+  check_report("suspect-traced", options, "mal:colluder max:colluder ann:honest bob:honest")
 }
 
 // A trusted owner
@@ -110,6 +141,11 @@ test "the trusted owner and one volunteer are too few for a quorum of four" with
 test "volunteers still settle a job without the trusted owner" with scenarios {
   options = "--seed 2 --crashes 0 --quorum 3 --trust lab --jobs 2"
   check_report("trust-not-needed", options, "lab:honest ann:honest bob:honest cy:honest dee:honest")
+}
+
+test "one trusted host's poor record doesn't stop another from counting as two" with scenarios {
+  options = "--seed 38 --jobs 3 --crashes 0 --quorum 3 --trust lab"
+  check_report("trust-poor-host", options, "lab:faulty lab:honest ann:honest bob:honest")
 }
 
 test "the line about trust comes before those about checks" with scenarios {
