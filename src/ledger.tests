@@ -1,11 +1,10 @@
-// Hosts 0 and 1 share an owner. Every host has been assigned all of the jobs.
+import ./samples { first_assignment, five_hosts }
+
+// Every host has been assigned both of the jobs.
 fn assigned_ledger(checks: Checks = Checks {}) -> Ledger {
-  rules = Rules { quorum: 2, tolerance: 5, score_count: 1 }
-  var ledger = Ledger.new(Project { rules, owners: [0, 0, 1, 2, 3], job_count: 2, checks })
+  var ledger = Ledger.new(Project { ..five_hosts(2), checks })
   for id in 0..2 {
-    for host in 0..5 {
-      ledger.assign(id, host, Assignment { deadline: 1m, reason: :too_few })
-    }
+    for host in 0..5 { ledger.assign(id, host, first_assignment) }
   }
 
   ledger
@@ -74,10 +73,9 @@ test "a host that was caught needs more company" {
 
 test "unknown jobs and hosts are refused" {
   var ledger = assigned_ledger()
-  assignment = Assignment { deadline: 1m, reason: :too_few }
-  expect ledger.assign(2, 0, assignment) fails :unknown_job
-  expect ledger.assign(0, 5, assignment) fails :unknown_host
-  expect ledger.assign(0, 0, assignment) fails :already_assigned
+  expect ledger.assign(2, 0, first_assignment) fails :unknown_job
+  expect ledger.assign(0, 5, first_assignment) fails :unknown_host
+  expect ledger.assign(0, 0, first_assignment) fails :already_assigned
   expect ledger.upload(2, 0, [1]) fails :unknown_job
   expect ledger.upload(0, 5, [1]) fails :not_assigned
   expect ledger.accept(2, [0, 2]) fails :unknown_job
@@ -112,7 +110,7 @@ test "a banned owner gets no assignment, and no result of theirs joins a quorum"
   ledger.upload(0, 0, [900])
   ledger.upload(1, 1, [7])
   expect ledger.accept(1, [2, each(0, 1)]) fails :cannot_vote
-  expect ledger.assign(1, 1, Assignment { deadline: 1m, reason: :too_few }) fails :banned
+  expect ledger.assign(1, 1, first_assignment) fails :banned
 }
 
 // Host 4 is outvoted on job 1, and then both owners in its quorum are banned.

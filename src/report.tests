@@ -1,7 +1,7 @@
 import ./auditor { Auditor, harsh_scenario, random_scenario, with_checks, with_trust, within }
-import ./ledger { Assignment }
 import ./network { Traffic }
 import ./quorum { Rules }
+import ./samples { first_assignment, pair_rules }
 import ./simulation { Faults, Machine, Tally }
 
 fn roster_for(scenario: Scenario) -> Roster {
@@ -219,7 +219,7 @@ test "the report says what happened in runs that have every kind of line about c
 test "an answer is wrong once it's further from the truth than the tolerance and the noise" {
   scenario = Scenario {
     seed: 1,
-    rules: Rules { quorum: 2, tolerance: 5, score_count: 1 },
+    rules: pair_rules,
     job_count: 5,
     machines: [Machine { owner: 0, behavior: :faulty }, Machine { owner: 1, behavior: :faulty }],
     noise: 2,
@@ -229,7 +229,7 @@ test "an answer is wrong once it's further from the truth than the tolerance and
   var ledger = Ledger.new(scenario.project())
   for id, error in [7, 8, -7, -8] {
     for host in 0..2 {
-      ledger.assign(id, host, Assignment { deadline: 1m, reason: :too_few })
+      ledger.assign(id, host, first_assignment)
       ledger.upload(id, host, [scenario.folding().true_scores(id)[0] + error])
     }
 
@@ -245,7 +245,7 @@ test "an answer is wrong once it's further from the truth than the tolerance and
 test "a run gives up on a banned host's assignment, but not on its job" {
   scenario = Scenario {
     seed: 1,
-    rules: Rules { quorum: 2, tolerance: 5, score_count: 1 },
+    rules: pair_rules,
     job_count: 2,
     machines: [Machine { owner: 0, behavior: :cheat }, Machine { owner: 0, behavior: :honest }],
     noise: 2,
@@ -255,9 +255,7 @@ test "a run gives up on a banned host's assignment, but not on its job" {
   }
 
   var ledger = Ledger.new(scenario.project())
-  for id in 0..2 {
-    ledger.assign(id, id, Assignment { deadline: 1m, reason: :too_few })
-  }
+  for id in 0..2 { ledger.assign(id, id, first_assignment) }
 
   ledger.upload(0, 0, [])
   lines = printed(scenario, Outcome { ledger, traffic: Traffic {}, tally: Tally {} })

@@ -1,15 +1,12 @@
-import ./ledger { Assignment, Project }
 import ./quorum { Rules }
+import ./samples { first_assignment, five_hosts, pair_rules }
 import ./search { Search }
 
-const pairs = Rules { quorum: 2, tolerance: 5, score_count: 1 }
-
-// Hosts 0 and 1 share an owner. Each listed host is assigned job 0, with a deadline of a minute,
-// and has uploaded its scores if it has any.
-fn ledger_with(results: [(HostId, List<Int>?)], rules: Rules = pairs) -> Ledger {
-  var ledger = Ledger.new(Project { rules, owners: [0, 0, 1, 2, 3], job_count: 2 })
+// Each listed host is assigned job 0, and has uploaded its scores if it has any.
+fn ledger_with(results: [(HostId, List<Int>?)], rules: Rules = pair_rules) -> Ledger {
+  var ledger = Ledger.new(five_hosts(2, rules))
   for (host, upload) in results {
-    ledger.assign(0, host, Assignment { deadline: 1m, reason: :too_few })
+    ledger.assign(0, host, first_assignment)
     if upload is some(scores) { ledger.upload(0, host, scores) }
   }
 
@@ -59,9 +56,7 @@ test "a poor record calls for another result" {
   ledger.accept(0, [0, 2])
   expect not is_open_to(ledger.jobs[0], 4)
 
-  for host in [3, 4] {
-    ledger.assign(1, host, Assignment { deadline: 1m, reason: :too_few })
-  }
+  for host in [3, 4] { ledger.assign(1, host, first_assignment) }
 
   expect wanted(ledger, 1, 0s) == :poor_record
 }
@@ -73,7 +68,7 @@ test "an owner who has had two copies waits for their deadlines" {
 }
 
 // Hosts 0 and 1 are the trusted owner's.
-const trusting = Rules { ..pairs, quorum: 3, trusted: 0 }
+const trusting = Rules { ..pair_rules, quorum: 3, trusted: 0 }
 
 test "a job that waits for the trusted owner and one volunteer needs no third host" {
   expect wanted(ledger_with([(0, none)], trusting), 0, 0s) == :too_few
@@ -94,7 +89,7 @@ test "a trusted host's poor record calls for more results, and is given as the r
   var ledger = ledger_with([(0, [7]), (1, [99]), (2, [7])], trusting)
   ledger.accept(0, [0, 2])
   for host in 1..4 {
-    ledger.assign(1, host, Assignment { deadline: 1m, reason: :too_few })
+    ledger.assign(1, host, first_assignment)
     expect wanted(ledger, 1, 0s) == if host == 1 { :too_few } else { :poor_record }
   }
 }

@@ -1,11 +1,7 @@
 import random
-import ./quorum { Rules }
+import ./samples { pair_rules }
 
-const project = Project {
-  rules: Rules { quorum: 2, tolerance: 5, score_count: 1 },
-  owners: [0, 1, 2, 3],
-  job_count: 1,
-}
+const project = Project { rules: pair_rules, owners: [0, 1, 2, 3], job_count: 1 }
 
 fn Server.work(edit self, edit disk: Disk, host: HostId, score: Int) {
   @receive(edit disk, 1h, host, :want_work)

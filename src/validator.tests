@@ -2,13 +2,8 @@ import random
 import ./auditor { Auditor, random_scenario, with_checks, with_trust }
 import ./checks { Checks }
 import ./quorum { Rules }
+import ./samples { first_assignment, five_hosts, pair_rules }
 import ./simulation { Scenario }
-
-// Hosts 0 and 1 share an owner.
-fn project_of(job_count: Size) -> Project {
-  rules = Rules { quorum: 2, tolerance: 5, score_count: 1 }
-  Project { rules, owners: [0, 0, 1, 2, 3], job_count }
-}
 
 // The host asks for work, expects this job, and uploads one score for it.
 fn Validator.work(edit self, host: HostId, id: JobId, score: Int, now: Duration = 0s) {
@@ -21,7 +16,7 @@ fn Validator.answer(self, id: JobId) -> Int? { (try @ledger.jobs[id].accepted).a
 fn Validator.credits(self) -> List<Int> { @ledger.records.map(record => record.credit()) }
 
 test "a job is handed out until two owners agree" {
-  var validator = Validator.recover(project_of(1), [])
+  var validator = Validator.recover(five_hosts(1), [])
   validator.work(0, 0, 100)
   validator.work(1, 0, 100)
   validator.work(2, 0, 500)
@@ -32,7 +27,7 @@ test "a job is handed out until two owners agree" {
 }
 
 test "a second owner is asked while one owner has both copies of a job" {
-  var validator = Validator.recover(project_of(1), [])
+  var validator = Validator.recover(five_hosts(1), [])
   for host in 0..2 { expect validator.handle(0s, host, :want_work) == :work(0) }
   if each(false, true) {
     expect validator.handle(1s, 0, :upload(0, [100])) == :received(0)
@@ -42,7 +37,7 @@ test "a second owner is asked while one owner has both copies of a job" {
 }
 
 test "an owner can't hold a job by passing it from one silent machine to the next" {
-  var validator = Validator.recover(Project { ..project_of(1), owners: [0, 0, 1, 2] }, [])
+  var validator = Validator.recover(Project { ..five_hosts(1), owners: [0, 0, 1, 2] }, [])
   validator.work(2, 0, 100)
   expect validator.handle(0s, 0, :want_work) == :work(0)
   expect validator.handle(1m, 1, :want_work) == :work(0)
@@ -51,13 +46,13 @@ test "an owner can't hold a job by passing it from one silent machine to the nex
 }
 
 test "a host that asks again gets the same assignment" {
-  var validator = Validator.recover(project_of(2), [])
+  var validator = Validator.recover(five_hosts(2), [])
   for _ in 0..2 { expect validator.handle(0s, 0, :want_work) == :work(0) }
   expect validator.take_entries().size == 1
 }
 
 test "a repeated upload is acknowledged, and a stranger's is refused" {
-  var validator = Validator.recover(project_of(1), [])
+  var validator = Validator.recover(five_hosts(1), [])
   validator.work(0, 0, 100)
   _ = validator.take_entries()
   expect validator.handle(0s, 0, :upload(0, [555])) == :received(0)
@@ -67,7 +62,7 @@ test "a repeated upload is acknowledged, and a stranger's is refused" {
 }
 
 test "a host that was replaced still earns credit" {
-  var validator = Validator.recover(project_of(1), [])
+  var validator = Validator.recover(five_hosts(1), [])
   expect validator.handle(0s, 0, :want_work) == :work(0)
   validator.work(2, 0, 100)
   expect validator.handle(59s, 3, :want_work) == :no_work
@@ -77,7 +72,7 @@ test "a host that was replaced still earns credit" {
 }
 
 test "a job that waited on a poor record is accepted once that record recovers" {
-  var validator = Validator.recover(project_of(6), [])
+  var validator = Validator.recover(five_hosts(6), [])
   validator.work(2, 0, 999)
   validator.work(3, 0, 1)
   validator.work(4, 0, 1)
@@ -96,24 +91,24 @@ test "a job that waited on a poor record is accepted once that record recovers" 
 }
 
 test "an acceptance that a crash cut off is made again" {
-  var validator = Validator.recover(project_of(1), [])
+  var validator = Validator.recover(five_hosts(1), [])
   validator.work(0, 0, 100)
   validator.work(2, 0, 101)
   var entries = validator.take_entries()
   lost = entries.pop() else panic("there are entries")
-  var recovered = Validator.recover(project_of(1), entries)
+  var recovered = Validator.recover(five_hosts(1), entries)
   expect recovered.take_entries() == [lost] and recovered.ledger == validator.ledger
 }
 
 test "entries that break the rules aren't replayed" {
-  expect Validator.recover(project_of(1), [:uploaded(0, 0, [1])]) fails :not_assigned
+  expect Validator.recover(five_hosts(1), [:uploaded(0, 0, [1])]) fails :not_assigned
 }
 
 // One job is a check, whose true score is 100, and one failure gets an owner banned.
 fn project_checking(id: JobId, job_count: Size) -> Project {
   var truths: List<Scores?> = List.filled(job_count, none)
   truths[id] = [100]
-  Project { ..project_of(job_count), checks: Checks { truths, margin: 7, strike_limit: 1 } }
+  Project { ..five_hosts(job_count), checks: Checks { truths, margin: 7, strike_limit: 1 } }
 }
 
 test "a banned owner's host finishes what it holds, and gets nothing more" {
@@ -187,7 +182,7 @@ test "a host that recovered by a ban and then goes wrong counts for half again" 
 fn results_for(id: JobId, results: [(HostId, Int)]) -> List<Entry> {
   var entries = List<Entry>()
   for (host, score) in results {
-    entries.push(:assigned(id, host, Assignment { deadline: 1m, reason: :too_few }))
+    entries.push(:assigned(id, host, first_assignment))
     entries.push(:uploaded(id, host, [score]))
   }
 
@@ -206,7 +201,7 @@ test "after a ban, each open job has a turn from the lowest up before any has a 
   // Jobs 6 and 8 wait on host 2's record. Jobs 5 and 7 wait on host 1's, which job 6 will mend.
   entries.append(results_for(6, [(0, 7), (1, 7), (2, 7)]) + results_for(8, [(2, 7), (4, 7)]))
   for id in [5, 7] { entries.append(results_for(id, [(1, 7), (4, 7)])) }
-  entries.push(:assigned(9, 3, Assignment { deadline: 1m, reason: :too_few }))
+  entries.push(:assigned(9, 3, first_assignment))
   var validator = Validator.recover(project_checking(9, 10), entries)
   expect validator.handle(0s, 3, :upload(9, [900])) == :received(9)
   accepted = validator.take_entries().filter_map(entry => {
@@ -218,8 +213,7 @@ test "after a ban, each open job has a turn from the lowest up before any has a 
 
 // Hosts 0 and 1 are the trusted owner's.
 fn project_trusting(job_count: Size) -> Project {
-  rules = Rules { quorum: 3, tolerance: 5, score_count: 1, trusted: 0 }
-  Project { ..project_of(job_count), rules }
+  five_hosts(job_count, Rules { ..pair_rules, quorum: 3, trusted: 0 })
 }
 
 test "a volunteer and the trusted owner settle a job, with the earlier result and equal credit" {
@@ -276,7 +270,7 @@ test "whatever hosts send, no quorum is left waiting, and a replay gives the sam
   seed: u64,
 ) {
   var rng = random.new(seed), now = 0s, entries = List<Entry>()
-  var validator = Validator.recover(project_of(12), [])
+  var validator = Validator.recover(five_hosts(12), [])
   for _ in 0..80 {
     now += Duration.from_seconds(rng.below(20))
     host = rng.below(5)
@@ -291,7 +285,7 @@ test "whatever hosts send, no quorum is left waiting, and a replay gives the sam
     entries.append(validator.take_entries())
   }
 
-  expect Validator.recover(project_of(12), entries).ledger == validator.ledger
+  expect Validator.recover(five_hosts(12), entries).ledger == validator.ledger
 }
 
 // Scores near enough that some match and some don't. Now and then there are too few or too many.
