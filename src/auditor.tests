@@ -1,12 +1,10 @@
 // An auditor follows a run's events and checks the rules in NOTES.md, with none of the validator's
 // code.
-import random
-import ./host { Behavior }
 import ./ledger { Assignment, Ledger, Reason }
 import ./protocol { Reply, Request }
-import ./quorum { HostId, Rules }
+import ./quorum { Rules }
 import ./record { Record }
-import ./simulation { Event, Faults, Machine, Scenario }
+import ./simulation { Event, Scenario }
 import ./validator { Entry }
 
 // A pair of numbers is a job and a host. The maps are in the order that things happened.
@@ -340,66 +338,4 @@ pub fn Auditor.check_bans(self, ledger: Ledger) {
       machine.owner == owner and machine.behavior is :faulty | :cheat | :colluder
     })
   }
-}
-
-pub fn random_scenario(seed: u64) -> Scenario {
-  var rng = random.new(seed)
-  owners = List.filled_by(rng.between(2, 8), _ => rng.below(6))
-  in_order = Set.of(owners).keys()  // The command numbers owners as they first appear.
-  machines = owners.map(owner => Machine {
-    owner: in_order.find(owner) else panic("every owner is listed"),
-    behavior: if rng.below(3) == 0 { :honest } else { Behavior.all[rng.below(Behavior.all.size)] },
-  })
-
-  Scenario {
-    seed,
-    rules: Rules {
-      quorum: u32(rng.between(2, 3)),
-      tolerance: rng.below(11),
-      score_count: rng.between(1, 4),
-    },
-    job_count: rng.between(1, 12),
-    machines,
-    noise: u32(rng.below(6)),  // Above half the tolerance, honest results can fail to match.
-    faults: Faults {
-      loss: rng.below(50),
-      duplicates: rng.below(101),
-      host_crashes: rng.below(30),
-      validator_crashes: rng.below(40),
-    },
-  }
-}
-
-// Like random_scenario, but with faults that often stop the run from finishing.
-pub fn harsh_scenario(seed: u64) -> Scenario {
-  var rng = random.new(~seed), scenario = random_scenario(seed)
-  if rng.below(3) == 0 {
-    scenario.faults.host_crashes = 100
-  } else {
-    scenario.faults.loss = rng.between(92, 100)
-  }
-
-  scenario
-}
-
-// The same run with checks. Some of its hosts turn to colluding, so that there are lies to catch.
-pub fn with_checks(scenario: Scenario) -> Scenario {
-  var rng = random.stream(scenario.seed, 1), checked = copy scenario
-  checked.check_spacing = rng.between(1, 4)
-  checked.strike_limit = u32(rng.between(1, 3))
-  for edit machine in checked.machines {
-    if rng.below(5) == 0 { machine.behavior = :colluder }
-  }
-
-  checked
-}
-
-// The same run with a trusted owner, whose hosts may be of any kind. Half of these runs have
-// checks.
-pub fn with_trust(scenario: Scenario) -> Scenario {
-  var rng = random.stream(scenario.seed, 2)
-  var trusting = if rng.below(2) == 0 { with_checks(scenario) } else { scenario }
-  trusted = scenario.machines[rng.below(scenario.machines.size)].owner
-  trusting.rules = Rules { ..scenario.rules, quorum: u32(rng.between(3, 4)), trusted }
-  trusting
 }

@@ -1,7 +1,7 @@
 // These tests run the real main on a simulated machine. Those that compare all of its output with a
 // file are in whole_reports.tests.
 import server/scenarios { run_command }
-import ./auditor { random_scenario, with_checks, with_trust }
+import ./random_runs { random_scenario, variants_of }
 
 pub fn with_tool(scene: fn()) { scenarios.run(main, autostart: false, scene) }
 
@@ -72,8 +72,7 @@ fn command_line(scenario: Scenario) -> Text {
 
 // report.tests checks the reports of these same scenarios against what happened.
 test "the command runs the scenario that its options describe" (seed: u64) with scenarios {
-  plain = random_scenario(seed)
-  scenario = each(plain, with_checks(plain), with_trust(plain))
+  scenario = each(variants_of(random_scenario(seed)))
   var roster = Roster { machines: scenario.machines }, expected = List<u8>()
   for id, machine in scenario.machines {
     number = scenario.machines[..id + 1].count(other => other.owner == machine.owner)

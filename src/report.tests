@@ -1,6 +1,7 @@
-import ./auditor { Auditor, harsh_scenario, random_scenario, with_checks, with_trust, within }
+import ./auditor { Auditor, within }
 import ./network { Traffic }
 import ./quorum { Rules }
+import ./random_runs { batch_of, harsh_scenario, random_scenario, with_checks }
 import ./samples { first_assignment, pair_rules }
 import ./simulation { Faults, Machine, Tally }
 
@@ -145,23 +146,11 @@ fn checked_report(scenario: Scenario) -> List<Text> {
 }
 
 test "the report says what happened in any run" (seed: u64) {
-  _ = checked_report(random_scenario(seed))
+  for scenario in batch_of(7, random_scenario, seed) { _ = checked_report(scenario) }
 }
 
 test "the report says what happened in a run that may not finish" (seed: u64) {
-  _ = checked_report(harsh_scenario(seed))
-}
-
-test "the report says what happened in any run with checks" (seed: u64) {
-  _ = checked_report(with_checks(random_scenario(seed)))
-}
-
-test "the report says what happened in a run with checks that may not finish" (seed: u64) {
-  _ = checked_report(with_checks(harsh_scenario(seed)))
-}
-
-test "the report says what happened in any run with a trusted owner" (seed: u64) {
-  _ = checked_report(with_trust(each(random_scenario(seed), harsh_scenario(seed))))
+  for scenario in batch_of(4, harsh_scenario, seed) { _ = checked_report(scenario) }
 }
 
 test "the report says what happened in runs that give up in every way" {

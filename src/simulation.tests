@@ -1,4 +1,5 @@
-import ./auditor { Auditor, harsh_scenario, random_scenario, with_checks, with_trust }
+import ./auditor { Auditor }
+import ./random_runs { batch_of, harsh_scenario, random_scenario }
 import ./record { Record }
 
 const rough = Faults { loss: 20, duplicates: 20, host_crashes: 15, validator_crashes: 4 }
@@ -157,15 +158,7 @@ fn check_rules(scenario: Scenario) {
 }
 
 test "every rule holds for any mix of hosts and faults" (seed: u64) {
-  check_rules(random_scenario(seed))
-}
-
-test "every rule holds with checks on" (seed: u64) {
-  check_rules(with_checks(random_scenario(seed)))
-}
-
-test "every rule holds with a trusted owner" (seed: u64) {
-  check_rules(with_trust(random_scenario(seed)))
+  for scenario in batch_of(6, random_scenario, seed) { check_rules(scenario) }
 }
 
 // With no tolerance, nearly every result is invalid, and many are as far out as they may be.

@@ -1,7 +1,8 @@
 import random
-import ./auditor { Auditor, random_scenario, with_checks, with_trust }
+import ./auditor { Auditor }
 import ./checks { Checks }
 import ./quorum { Rules }
+import ./random_runs { batch_of, random_scenario }
 import ./samples { first_assignment, five_hosts, pair_rules }
 import ./simulation { Scenario }
 
@@ -340,13 +341,5 @@ fn check_replies(scenario: Scenario) {
 }
 
 test "every reply is the one that the rules call for, across restarts" (seed: u64) {
-  check_replies(random_scenario(seed))
-}
-
-test "every reply is the one that the rules call for with checks on" (seed: u64) {
-  check_replies(with_checks(random_scenario(seed)))
-}
-
-test "every reply is the one that the rules call for with a trusted owner" (seed: u64) {
-  check_replies(with_trust(random_scenario(seed)))
+  for scenario in batch_of(20, random_scenario, seed) { check_replies(scenario) }
 }
