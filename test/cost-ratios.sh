@@ -1,7 +1,7 @@
 #!/bin/sh
-# Runs the built program, $PROGRAM, on a small run and a large one of each shape. A message has to
-# cost about as much in a large crowd as in a small one, and a long result little more in a large
-# quorum. This compares processor times on one machine, and so doesn't depend on its speed.
+# Times a small run and a large one of each shape. A message has to cost about as much in a large
+# crowd as in a small one, and a long result little more in a large quorum. This compares processor
+# times on one machine, and so doesn't depend on its speed.
 set -eu
 ulimit -t 120
 
@@ -28,7 +28,7 @@ compare() {
 
 # Takes a number of hosts, and a mix such as "lab:honest=75 :slow=25", which gives each group's
 # percentage of them. In a group with no owner's name, each host has its own owner.
-crowd() {
+mix_of() {
   echo "$2" | awk -v size="$1" -F'[ =]' '{
     for (i = 1; i < NF; i += 2) {
       for (n = 0; n < size * $(i + 1) / 100; n++) print ($i ~ /^:/ ? "o" owners++ : "") $i
@@ -40,8 +40,8 @@ crowd() {
 check_crowd() {
   mix=$1
   shift
-  small=$(cost Messages --jobs 10000 "$@" $(crowd 100 "$mix"))
-  large=$(cost Messages --jobs 50000 "$@" $(crowd 10000 "$mix"))
+  small=$(cost Messages --jobs 10000 "$@" $(mix_of 100 "$mix"))
+  large=$(cost Messages --jobs 50000 "$@" $(mix_of 10000 "$mix"))
   compare "$mix $*" "$small" "$large" 5  # A large run fits less well in the processor's caches.
 }
 
@@ -56,8 +56,8 @@ check_crowd "lab:honest=30 uni:honest=30 :honest=40" --quorum 4 --trust lab
 check_quorum() {
   mix=$1 quorum=$2
   shift 2
-  small=$(cost Uploads --scores 1000 --jobs 600 --quorum 3 "$@" $(crowd 100 "$mix"))
-  large=$(cost Uploads --scores 1000 --jobs 30 --quorum "$quorum" "$@" $(crowd 100 "$mix"))
+  small=$(cost Uploads --scores 1000 --jobs 600 --quorum 3 "$@" $(mix_of 100 "$mix"))
+  large=$(cost Uploads --scores 1000 --jobs 30 --quorum "$quorum" "$@" $(mix_of 100 "$mix"))
   compare "$mix --quorum $quorum $*" "$small" "$large" 12  # Each pair is still compared once.
 }
 
