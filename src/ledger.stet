@@ -261,6 +261,11 @@ pub fn Ledger.new(project: Project) -> Ledger {
 
 pub fn Ledger.is_banned(self, host: HostId) -> Bool { @bans.has(@project.owners[host]) }
 
+// Whether the host's result for the job is the one that got its owner banned.
+pub fn Ledger.led_to_ban(self, id: JobId, host: HostId) -> Bool {
+  @bans.get(@project.owners[host]) == Ban { job: id, host }
+}
+
 // The jobs whose answers were taken on the owner's word.
 pub fn Ledger.backed_by(self, owner: OwnerId) -> [JobId] { @backed.get(owner) else [] }
 

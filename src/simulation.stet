@@ -7,7 +7,7 @@ import ./disk { Disk }
 import ./folding { Folding }
 import ./host { Behavior, Host }
 import ./journal
-import ./ledger { Ban, JobId, Ledger, Project }
+import ./ledger { JobId, Ledger, Project }
 import ./network { Network, Percent, Traffic }
 import ./protocol { Reply, Request }
 import ./quorum { HostId, OwnerId, Rules }
@@ -329,8 +329,7 @@ fn World.note_saved_entries(edit self, end: Size) {
 fn check_events(ledger: Ledger, job_id: JobId, id: HostId) -> List<Event> {
   if not ledger.jobs[job_id].uploads[id].has_failed { return [] }
   var events: List<Event> = [:failed_check(job_id, id)]
-  owner = ledger.project.owners[id]
-  if ledger.bans.get(owner) == Ban { job: job_id, host: id } { events.push(:banned(owner)) }
+  if ledger.led_to_ban(job_id, id) { events.push(:banned(ledger.project.owners[id])) }
   events
 }
 

@@ -1,11 +1,11 @@
 // The validator's decisions. Each one is an Entry, and replaying the entries restores the validator
 // after a crash.
 import bytes { Bytes }
-import sorted { SortedSet }
 import ./backlog { Backlog }
 import ./ledger { Assignment, JobId, Ledger, Project }
 import ./protocol { Reply, Request }
-import ./quorum { HostId, OwnerId, Standing }
+import ./quorum { HostId }
+import ./review_queue { ReviewQueue }
 import ./scheduler
 import ./scores { Scores }
 import ./search { Search }
@@ -17,23 +17,15 @@ pub type Entry =
 
 pub Entry is Bytes
 
-type HostState {
-  unfinished: JobId? = none,   // A host has one assignment at a time.
-  uploaded: List<JobId> = [],  // the open jobs that have its results, and maybe some settled ones
-  standing: Standing = :good,  // as it was when those jobs were last weighed
-}
-
 pub type Validator {
   pub readonly ledger: Ledger,
-  hosts: List<HostState>,
+  unfinished: List<JobId?>,  // by host, since each has one assignment at a time
   backlog: Backlog,
+  reviews: ReviewQueue,
   // The votes of each open job's strongest group. The search is too slow to repeat for each
   // request.
   agreed_votes: List<Int>,
   searches: Map<JobId, Search> = Map(),  // for the open jobs that have results
-  // The jobs whose ballots have changed since their last search, and the order to search them in.
-  changed: SortedSet<JobId> = SortedSet.new(),
-  to_review: Deque<JobId> = Deque(),
   pub readonly new_entries: List<Entry> = [],
   pub readonly old_entries: ProofOnly<List<Entry>>,  // those that were replayed, or have been taken
 }
@@ -41,13 +33,13 @@ pub type Validator {
   claim identical(replayed(@ledger.project, @old_entries + @new_entries), some(@ledger))
 
   // The job that a host is told to go back to is one that it was assigned.
-  claim were_assigned(@hosts, @ledger)
+  claim were_assigned(@unfinished, @ledger)
 
   claim every method { @ledger.keeps(old @ledger) }
 
-spec fn were_assigned(hosts: [HostState], ledger: Ledger) -> Bool {
-  every host, state in hosts {
-    if state.unfinished is some(id) { is_recorded(ledger, host, :work(id)) }
+spec fn were_assigned(unfinished: [JobId?], ledger: Ledger) -> Bool {
+  every host, held in unfinished {
+    if held is some(id) { is_recorded(ledger, host, :work(id)) }
   }
 }
 
@@ -127,43 +119,35 @@ pub fn Validator.recover(project: Project, entries: [Entry]) -> Validator {
     adds_no_results(saved, result.ledger)
   }
 
-  var ledger = Ledger.new(project), hosts = List.filled(project.owners.size, HostState {})
+  var ledger = Ledger.new(project)
+  var unfinished: List<JobId?> = List.filled(project.owners.size, none)
   for at, entry in entries {
     invariant ledger.project == project
       and identical(replayed(project, entries[..at]), some(ledger))
-    invariant were_assigned(hosts, ledger)
+    invariant were_assigned(unfinished, ledger)
 
     proof replay_keeps(project, entries, at + 1)
     apply(edit ledger, entry)
-    note_entry(edit hosts, entry)
+    note_unfinished(edit unfinished, entry)
   }
 
-  for host, edit state in hosts { state.standing = ledger.standing(host) }
-
-  agreed_votes = List.filled(project.job_count, 0)
-  backlog = Backlog.new(hosts.size)
+  reviews = ReviewQueue.new(ledger)
   var validator = Validator {
     ledger,
-    hosts,
-    backlog,
-    agreed_votes,
+    unfinished,
+    backlog: Backlog.new(project.owners.size),
+    reviews,
+    agreed_votes: List.filled(project.job_count, 0),
     old_entries: proof_only(entries),
   }
 
-  // A crash can come between an upload and the acceptance that it led to.
-  for id in 0..project.job_count {
-    job = validator.ledger.jobs[id]
-    if job.accepted is none and not job.uploads.is_empty() { _ = validator.changed.add(id) }
-  }
-
-  validator.review_from_lowest()
-  validator.review_queued()
+  validator.settle_changed_jobs()
   validator
 }
 
 // The reply mustn't be sent until the entries so far are on disk.
 pub fn Validator.handle(edit self, now: Duration, host: HostId, request: Request) -> Reply {
-  require host < @hosts.size
+  require host < @unfinished.size
   claim is_recorded(@ledger, host, result) and @old_entries == old @old_entries
   claim is_handled(old @ledger, @ledger, host, request, result)
 
@@ -187,7 +171,7 @@ fn Validator.find_work(edit self, now: Duration, host: HostId) -> Reply {
   claim adds_no_results(old @ledger, @ledger)
 
   // The host has crashed, or the last reply was lost.
-  if @hosts[host].unfinished is some(id) { return :work(id) }
+  if @unfinished[host] is some(id) { return :work(id) }
   if @ledger.is_banned(host) { return :no_work }
 
   id = @backlog.first_for(@ledger, @agreed_votes, host, now) else return :no_work
@@ -204,50 +188,22 @@ fn Validator.take_upload(edit self, id: JobId, host: HostId, scores: Scores) -> 
   if not job.assignments.has(host) { return :not_yours(id) }
   if job.uploads.has(host) { return :received(id) }
 
-  was_banned = @ledger.is_banned(host)
   @decide(:uploaded(id, host, scores))
-  is_ban = @ledger.is_banned(host) and not was_banned
-  @review_upload(id, if is_ban { @ledger.project.owners[host] } else { none })
+  @settle_changed_jobs()
   :received(id)
 }
 
-// `banned` is the result's owner, if it has just got them banned.
-fn Validator.review_upload(edit self, id: JobId, banned: OwnerId?) {
+// An acceptance can change other jobs, which this then goes on to.
+fn Validator.settle_changed_jobs(edit self) {
   claim @old_entries == old @old_entries and adds_no_results(old @ledger, @ledger)
 
-  _ = @changed.add(id)
-  @to_review.push_back(id)
-  if banned is some(owner) {
-    @reweigh_after_ban(owner)
-    @review_from_lowest()
-  }
-
-  @review_queued()
+  while @reviews.next() is some(id) { @try_to_settle(id) }
 }
 
-// Gives every open job one turn, from the lowest up. An acceptance can change other jobs, and those
-// that have had their turn then wait in the queue.
-fn Validator.review_from_lowest(edit self) {
+// Searches an open job, and accepts any quorum that it has.
+fn Validator.try_to_settle(edit self, id: JobId) {
   claim @old_entries == old @old_entries and adds_no_results(old @ledger, @ledger)
 
-  var next: JobId = 0
-  while @changed.iter().at_least(next).first() is some(id) {
-    next = id + 1
-    @review(id)
-  }
-}
-
-fn Validator.review_queued(edit self) {
-  claim @old_entries == old @old_entries and adds_no_results(old @ledger, @ledger)
-
-  while @to_review.pop_front() is some(id) { @review(id) }
-}
-
-// Searches the job again if it has changed, and accepts any quorum that it has.
-fn Validator.review(edit self, id: JobId) {
-  claim @old_entries == old @old_entries and adds_no_results(old @ledger, @ledger)
-
-  if not @changed.remove(id) or @ledger.jobs[id].accepted is not none { return }
   rules = @ledger.project.rules
   ballots = scheduler.ballots(@ledger, id)
   group = @searches.get_or_insert(id, Search.new()).strongest_group(rules, ballots)
@@ -265,50 +221,18 @@ fn Validator.decide(edit self, take entry: Entry) {
   claim adds_only_its_result(old @ledger, @ledger, entry)
 
   apply(edit @ledger, entry) catch refusal { panic("the ledger refused a decision: {refusal}") }
-  note_entry(edit @hosts, entry)
-  @new_entries.push(entry)
-  for host in @hosts_judged_by(entry) {
-    if @ledger.standing(host) == @hosts[host].standing { continue }
-    @reweigh(host)
-    for id in @hosts[host].uploaded { @to_review.push_back(id) }
-  }
-}
-
-// A ban takes an owner's results out of every open job, and sets aside the verdicts on the answers
-// that they backed.
-fn Validator.reweigh_after_ban(edit self, banned: OwnerId) {
-  claim identical(@ledger, old @ledger) and @old_entries == old @old_entries
-
-  for host in 0..@hosts.size {
-    if @ledger.project.owners[host] == banned { @reweigh(host) }
-  }
-
-  for id in copy @ledger.backed_by(banned) {
-    for host in @ledger.jobs[id].uploads.keys() {
-      if @ledger.standing(host) != @hosts[host].standing { @reweigh(host) }
-    }
-  }
-}
-
-// When a host's say changes, so does the weight of its results for the open jobs, and of the one
-// that it's working on.
-fn Validator.reweigh(edit self, host: HostId) {
-  claim identical(@ledger, old @ledger) and @old_entries == old @old_entries
-
-  edit state = @hosts[host]
-  state.standing = @ledger.standing(host)
-  state.uploaded.retain(id => @ledger.jobs[id].accepted is none)
-  state.uploaded.sort()
-  for id in state.uploaded { _ = @changed.add(id) }
-  if state.unfinished is some(id) { @backlog.reconsider(@ledger, id) }
-}
-
-// The hosts whose records the entry could change.
-fn Validator.hosts_judged_by(self, entry: Entry) -> List<HostId> {
-  match entry {
+  note_unfinished(edit @unfinished, entry)
+  reweighed: List<HostId> = match entry {
     :assigned(_, _, _) => []
-    :uploaded(_, host, _) => [host]
-    :accepted(id, _) => @ledger.jobs[id].uploads.keys()
+    :uploaded(id, host, _) => @reviews.note_upload(@ledger, id, host)
+    :accepted(id, _) => @reviews.note_answer(@ledger, id)
+  }
+
+  @new_entries.push(entry)
+
+  // A job that's waiting for one of these hosts may no longer be waiting for enough.
+  for host in reweighed {
+    if @unfinished[host] is some(id) { @backlog.reconsider(@ledger, id) }
   }
 }
 
@@ -352,13 +276,10 @@ spec fn adds_only_its_result(before: Ledger, after: Ledger, entry: Entry) -> Boo
   }
 }
 
-fn note_entry(edit hosts: List<HostState>, entry: Entry) {
+fn note_unfinished(edit unfinished: List<JobId?>, entry: Entry) {
   match entry {
-    :assigned(id, host, _) => hosts[host].unfinished = id
-    :uploaded(id, host, _) => {
-      hosts[host].unfinished = none
-      hosts[host].uploaded.push(id)
-    }
+    :assigned(id, host, _) => unfinished[host] = id
+    :uploaded(_, host, _) => unfinished[host] = none
     :accepted(_, _) => {}
   }
 }

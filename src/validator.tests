@@ -318,7 +318,7 @@ fn check_replies(scenario: Scenario) {
     now += 10s * rng.below(2)  // so that some requests come exactly at a deadline
     host = rng.below(scenario.machines.size)
     stray = rng.below(scenario.job_count + 1)
-    id = if rng.below(5) == 0 { stray } else { validator.hosts[host].unfinished else stray }
+    id = if rng.below(5) == 0 { stray } else { validator.unfinished[host] else stray }
     upload = Request.upload(id, random_result(auditor, id, edit rng))
     request = if rng.below(2) == 0 { Request.want_work } else { upload }
     reply = validator.handle(now, host, request)
