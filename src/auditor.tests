@@ -4,7 +4,8 @@ import ./ledger { Assignment, Ledger, Reason }
 import ./protocol { Reply, Request }
 import ./quorum { Rules }
 import ./record { Record }
-import ./simulation { Event, Scenario }
+import ./scenario { Scenario }
+import ./simulation { Event }
 import ./validator { Entry }
 
 // A pair of numbers is a job and a host. The maps are in the order that things happened.

@@ -7,7 +7,8 @@ import ./output
 import ./quorum { OwnerId, Rules, min_quorum_with_trust }
 import ./report
 import ./roster { Roster }
-import ./simulation { Faults, Scenario }
+import ./scenario { Faults, Scenario }
+import ./simulation
 
 const default_hosts: List<Text> = [
   "ann:honest",

@@ -3,7 +3,7 @@
 import random
 import ./host { Behavior }
 import ./quorum { Rules }
-import ./simulation { Faults, Machine, Scenario }
+import ./scenario { Faults, Machine, Scenario }
 
 pub fn random_scenario(seed: u64) -> Scenario {
   var rng = random.new(seed)

@@ -3,9 +3,10 @@ import unicode
 import ./ledger { JobId, Ledger, Reason }
 import ./quorum { HostId, OwnerId }
 import ./roster { Roster }
+import ./scenario { Scenario }
 import ./scheduler
 import ./scores { matches }
-import ./simulation { Event, Outcome, Scenario }
+import ./simulation { Event, Outcome }
 import ./work_left { WorkLeft }
 
 const after_every_deadline = Duration.from_ms(Int.max_value())

@@ -3,7 +3,8 @@ import ./network { Traffic }
 import ./quorum { Rules }
 import ./random_runs { batch_of, harsh_scenario, random_scenario, with_checks }
 import ./samples { first_assignment, pair_rules }
-import ./simulation { Faults, Machine, Tally }
+import ./scenario { Faults, Machine }
+import ./simulation { Tally }
 
 fn roster_for(scenario: Scenario) -> Roster {
   Roster {

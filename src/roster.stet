@@ -1,7 +1,7 @@
 // The hosts that take part, as the user lists and sees them.
 import ./host { Behavior }
 import ./quorum { OwnerId }
-import ./simulation { Machine }
+import ./scenario { Machine }
 
 pub data Roster {
   machines: List<Machine> = [],  // by host

@@ -1,6 +1,9 @@
 import ./auditor { Auditor }
+import ./host { Behavior }
+import ./quorum { Rules }
 import ./random_runs { batch_of, harsh_scenario, random_scenario }
 import ./record { Record }
+import ./scenario { Faults, Machine }
 
 const rough = Faults { loss: 20, duplicates: 20, host_crashes: 15, validator_crashes: 4 }
 

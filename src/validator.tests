@@ -4,7 +4,7 @@ import ./checks { Checks }
 import ./quorum { Rules }
 import ./random_runs { batch_of, random_scenario }
 import ./samples { first_assignment, five_hosts, pair_rules }
-import ./simulation { Scenario }
+import ./scenario { Scenario }
 
 // The host asks for work, expects this job, and uploads one score for it.
 fn Validator.work(edit self, host: HostId, id: JobId, score: Int, now: Duration = 0s) {

@@ -1,7 +1,7 @@
 // The work that a run gave up on. A quitter was never going to do any, so only the results that
 // other hosts still owe are counted. A banned owner's hosts owe only the assignments they hold.
 import ./ledger { Job, Ledger }
-import ./simulation { Machine }
+import ./scenario { Machine }
 
 pub data WorkLeft {
   jobs: List<Bool>,  // for each job, whether the run gave up on it
