@@ -4,9 +4,9 @@ import random { Rng }
 import ./agenda { Agenda }
 import ./disk { Disk }
 import ./host { Host }
-import ./journal
 import ./ledger { JobId, Ledger }
 import ./network { Network, Traffic }
+import ./progress { Progress }
 import ./protocol { Reply, Request }
 import ./quorum { HostId, OwnerId }
 import ./scenario { Scenario }
@@ -62,11 +62,7 @@ type World {
   safe: ProofOnly<Snapshot>,  // what the validator knew at its last sync or restart
   is_crash_coming: Bool = false,
   held_requests: List<HeldRequest> = [],  // one for each reply that the server holds
-  bytes_saved: Size = 0,
-  assignments_saved: Int = 0,
-  uploads_saved: Int = 0,
-  answers_saved: Int = 0,
-  last_saved: Duration = 0s,
+  progress: Progress = Progress.new(),
   tally: Tally = Tally {},
   events: List<Event> = [],  // those of the current action
 }
@@ -84,15 +80,9 @@ type World {
   claim every method { @safe.ledger.keeps(old @safe.ledger) }
 
   // The quiet time starts again whenever more of the journal is saved, and at no other moment.
-  claim every method { @has_timed_saves_since(old self) }
-
-// Whether the clock stood still, and `last_saved` has its time if any more has been saved.
-spec fn World.has_timed_saves_since(self, before: World) -> Bool {
-  @agenda.now == before.agenda.now
-    and @bytes_saved >= before.bytes_saved
-    and @last_saved
-      == if @bytes_saved > before.bytes_saved { @agenda.now } else { before.last_saved }
-}
+  claim every method {
+    @agenda.now == old @agenda.now and @progress.has_timed_saves_since(old @progress, @agenda.now)
+  }
 
 // Whether the ledger has any assignment or result that the action tells a host of.
 spec fn tells_only(action: Action, ledger: Ledger) -> Bool {
@@ -140,16 +130,17 @@ fn World.finish(take self) -> Outcome {
 fn World.is_over(self) -> Bool {
   // An unfinished run only ends when all that was written has been saved for over an hour.
   claim if result and not @is_all_done() {
-    @bytes_saved >= @disk.contents.size and @agenda.now - @last_saved > 1h
+    @progress.bytes >= @disk.contents.size and @agenda.now - @progress.last_saved > 1h
   }
 
-  if @is_crash_coming or @server is none or @bytes_saved < @disk.contents.size { return false }
-  @is_all_done() or @agenda.now - @last_saved > quiet_time
+  if @is_crash_coming or @server is none or @progress.bytes < @disk.contents.size { return false }
+  @is_all_done() or @agenda.now - @progress.last_saved > quiet_time
 }
 
 // Every job has its answer, and no late result is still to come.
 fn World.is_all_done(self) -> Bool {
-  @answers_saved == @scenario.job_count and @assignments_saved == @uploads_saved + @hosts_gone
+  @progress.answers == @scenario.job_count
+    and @progress.assignments == @progress.uploads + @hosts_gone
 }
 
 fn World.perform(edit self, action: Action) {
@@ -250,20 +241,10 @@ fn World.start_server(edit self) {
   @note_saved_entries(@disk.synced)
 }
 
-// This reads the disk, so that it reports what's really safe and not what the validator believes.
+// Makes events of the entries that have been saved, up to the byte at `end`.
 fn World.note_saved_entries(edit self, end: Size) {
-  require end <= @disk.synced
-
-  saved = journal.decode(@disk.contents[@bytes_saved..end])
-  @bytes_saved += saved.size
-  for entry in saved.entries {
-    match entry {
-      :assigned(_, _, _) => @assignments_saved += 1
-      :uploaded(_, _, _) => @uploads_saved += 1
-      :accepted(_, _) => @answers_saved += 1
-    }
-
-    @last_saved = @agenda.now
+  entries = @progress.read_up_to(@disk, end, @agenda.now)
+  for entry in entries {
     @events.push(:saved(entry))
     if entry is :uploaded(job_id, id, _) {
       running = @server else panic("only a running validator saves")
@@ -288,7 +269,7 @@ fn World.maybe_crash_validator(edit self) {
   crashes_left = @scenario.faults.validator_crashes - @tally.validator_crashes
   smallest_quorum = Int(@scenario.rules.quorum) - Int(@scenario.rules.trusted is not none)
   uploads_needed = @scenario.job_count * min(smallest_quorum, @hosts.size)
-  if @rng.below(max(uploads_needed - @uploads_saved, 1)) >= crashes_left { return }
+  if @rng.below(max(uploads_needed - @progress.uploads, 1)) >= crashes_left { return }
   @is_crash_coming = true
   @agenda.add(@random_delay(sync_time * 2), :crash_validator)
 }

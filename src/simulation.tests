@@ -75,7 +75,7 @@ fn check_length(scenario: Scenario) {
 
     world.perform(action)
     if world.disk.synced > synced { saved_at = now }
-    expect world.last_saved == saved_at  // A moment's error would seldom show in the outcome.
+    expect world.progress.last_saved == saved_at  // A small error would seldom show otherwise.
     expect world.hosts_gone == world.hosts.count(volunteer => volunteer.has_gone())
     for event in replace(edit world.events, []) { auditor.observe(now, event) }
   }
