@@ -7,10 +7,13 @@ import ./protocol { Reply, Request }
 import ./quorum { HostId }
 import ./validator { Entry, Validator, is_handled, is_recorded, replayed }
 
-pub type Server { pub readonly validator: Validator, held: List<(HostId, Reply)> = [] }
+// A reply that waits for a sync. `journal_size` is as it was just after the request was handled.
+pub data HeldReply { host: HostId, reply: Reply, journal_size: Size }
+
+pub type Server { pub readonly validator: Validator, held: List<HeldReply> = [] }
   // Every decision has been written, and the ledger has whatever the held replies say.
   claim @validator.new_entries.is_empty()
-  claim every (host, reply) in @held { is_recorded(@validator.ledger, host, reply) }
+  claim every held in @held { is_recorded(@validator.ledger, held.host, held.reply) }
 
 // What a server knew at some time, and the entries that had led to it.
 pub spec data Snapshot { ledger: Ledger, entries: List<Entry> }
@@ -71,22 +74,22 @@ pub fn Server.receive(edit self, edit disk: Disk, now: Duration, host: HostId, r
 
   // The request reaches the validator as it was sent, and its sender gets one reply.
   claim @held.size == (old @held).size + 1 and (old @held).is_prefix_of(@held)
-  claim @held.last() is some((receiver, answer))
-    and receiver == host
-    and is_handled(old @validator.ledger, @validator.ledger, host, request, answer)
+  claim @held.last() is some(held)
+    and held.host == host
+    and is_handled(old @validator.ledger, @validator.ledger, host, request, held.reply)
 
   reply = @validator.handle(now, host, request)
   write_entries(edit @validator, edit disk)
 
   // Without this step, the proof takes a long search.
-  prove every (other, earlier) in @held { is_recorded(@validator.ledger, other, earlier) }
-  @held.push((host, reply))
+  prove every earlier in @held { is_recorded(@validator.ledger, earlier.host, earlier.reply) }
+  @held.push(HeldReply { host, reply, journal_size: disk.contents.size })
 }
 
 pub fn Server.needs_sync(self) -> Bool { not @held.is_empty() }
 
 // Returns the replies that can now be sent.
-pub fn Server.sync(edit self, edit disk: Disk) -> List<(HostId, Reply)> {
+pub fn Server.sync(edit self, edit disk: Disk) -> List<HeldReply> {
   proved require @has_written(disk)
   claim disk.synced == disk.contents.size
   claim @has_written(disk) and identical(@validator, old @validator)
@@ -94,7 +97,7 @@ pub fn Server.sync(edit self, edit disk: Disk) -> List<(HostId, Reply)> {
   // The whole ledger is now safe, and it has whatever the replies say.
   claim @snapshot().is_safe_on(disk)
   claim result == old @held
-  claim every (host, reply) in result { is_recorded(@validator.ledger, host, reply) }
+  claim every held in result { is_recorded(@validator.ledger, held.host, held.reply) }
 
   disk.sync()
   replace(edit @held, [])

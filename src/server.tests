@@ -15,7 +15,10 @@ test "replies come out of a sync, in order" {
   var server = Server.start(project, edit disk)
   server.work(edit disk, 1, 100)
   expect server.needs_sync() and disk.synced == 0
-  expect server.sync(edit disk) == [(1, :work(0)), (1, :received(0))]
+  replies = server.sync(edit disk)
+  expect replies.map(held => (held.host, held.reply)) == [(1, :work(0)), (1, :received(0))]
+  expect 0 < replies[0].journal_size < replies[1].journal_size
+  expect replies[1].journal_size == disk.synced
   expect not server.needs_sync()
 }
 

@@ -44,12 +44,6 @@ type Action =
   | restart_validator
   | crash_host(HostId)
 
-// What's needed to report a request, once the sync has come that its reply waits for.
-data HeldRequest {
-  journal_size: Size,    // just after it was handled
-  repeated_job: JobId?,  // if it uploads a job that the host had uploaded before
-}
-
 type World {
   scenario: Scenario,
   rng: Rng,
@@ -61,7 +55,6 @@ type World {
   server: Server?,            // This is none while the validator is down.
   safe: ProofOnly<Snapshot>,  // what the validator knew at its last sync or restart
   is_crash_coming: Bool = false,
-  held_requests: List<HeldRequest> = [],  // one for each reply that the server holds
   progress: Progress = Progress.new(),
   tally: Tally = Tally {},
   events: List<Event> = [],  // those of the current action
@@ -163,7 +156,6 @@ fn World.perform(edit self, action: Action) {
     :sync => @sync()
     :crash_validator => {
       @server = none
-      @held_requests.clear()
       @disk.crash(edit @rng)
       @is_crash_coming = false
       @tally.validator_crashes += 1
@@ -200,18 +192,10 @@ fn World.step_host(edit self, id: HostId, step: fn(edit Host)) {
 
 fn World.deliver_request(edit self, id: HostId, request: Request) {
   edit running = @server else return
-  var is_new_upload = false, repeated_job: JobId? = none
-  if request is :upload(job_id, _) and running.validator.ledger.jobs.get(job_id) is some(job) {
-    if job.uploads.has(id) {
-      repeated_job = job_id
-    } else {
-      is_new_upload = job.assignments.has(id)
-    }
-  }
-
   if not running.needs_sync() { @agenda.add(sync_time, :sync) }
+  size_before = @disk.contents.size
   running.receive(edit @disk, @agenda.now, id, request)
-  @held_requests.push(HeldRequest { journal_size: @disk.contents.size, repeated_job })
+  is_new_upload = request is :upload(_, _) and @disk.contents.size > size_before
   if is_new_upload { @maybe_crash_validator() }
 }
 
@@ -219,18 +203,18 @@ fn World.sync(edit self) {
   edit running = @server else return
   replies = running.sync(edit @disk)
   @safe = proof_only(running.snapshot())
-  requests = replace(edit @held_requests, [])
-  for at, (id, reply) in replies {
+  for held in replies {
     invariant every action in @agenda.pending() { tells_only(action, @safe.ledger) }
 
-    @note_saved_entries(requests[at].journal_size)
-    if requests[at].repeated_job is some(job_id) {
+    // An upload that's acknowledged, and added nothing to the journal, had been stored before.
+    if held.reply is :received(job_id) and held.journal_size == @progress.bytes {
       @tally.repeated_uploads += 1
-      @events.push(:repeated_upload(job_id, id))
+      @events.push(:repeated_upload(job_id, held.host))
     }
 
-    @events.push(:replied(id, reply))
-    @send(:deliver_reply(id, reply))
+    @note_saved_entries(held.journal_size)
+    @events.push(:replied(held.host, held.reply))
+    @send(:deliver_reply(held.host, held.reply))
   }
 }
 
