@@ -40,10 +40,10 @@ pub fn Auditor.is_suspect(self, job: Int) -> Bool {
   not @is_check(job) and @in_quorum.any(key => key.0 == job and @is_banned(key.1))
 }
 
-pub fn Auditor.record(self, id: Int, with_suspect: Bool = true) -> Record {
+pub fn Auditor.record(self, host: Int, with_suspect: Bool = true) -> Record {
   var counted = Record {}
   for job, answer in @answers {
-    scores = @results.get((job, id)) else continue
+    scores = @results.get((job, host)) else continue
     if not with_suspect and @is_suspect(job) { continue }
     if within(scores, answer, @scenario.rules.tolerance) {
       counted.valid += 1
@@ -55,17 +55,17 @@ pub fn Auditor.record(self, id: Int, with_suspect: Bool = true) -> Record {
   counted
 }
 
-pub fn Auditor.is_poor(self, id: Int) -> Bool {
-  Record { valid, invalid } = @record(id, with_suspect: false)
+pub fn Auditor.is_poor(self, host: Int) -> Bool {
+  Record { valid, invalid } = @record(host, with_suspect: false)
   5 * invalid > valid + invalid
 }
 
-fn Auditor.owner(self, id: Int) -> Int { @scenario.machines[id].owner }
+fn Auditor.owner(self, host: Int) -> Int { @scenario.machines[host].owner }
 
 // How many results have failed from this host and its owner's others.
-fn Auditor.strikes(self, id: Int) -> Int { @failed.count(key => @owner(key.1) == @owner(id)) }
+fn Auditor.strikes(self, host: Int) -> Int { @failed.count(key => @owner(key.1) == @owner(host)) }
 
-pub fn Auditor.is_banned(self, id: Int) -> Bool { @strikes(id) >= @scenario.strike_limit }
+pub fn Auditor.is_banned(self, host: Int) -> Bool { @strikes(host) >= @scenario.strike_limit }
 
 // The hosts that have been given the job, earliest first.
 pub fn Auditor.asked(self, job: Int) -> List<Int> {
@@ -79,30 +79,30 @@ fn Auditor.uploaders(self, job: Int) -> List<Int> {
 
 // The uploaders whose results may join a quorum.
 fn Auditor.voters(self, job: Int) -> List<Int> {
-  @uploaders(job).filter(id => not @failed.has((job, id)) and not @is_banned(id))
+  @uploaders(job).filter(host => not @failed.has((job, host)) and not @is_banned(host))
 }
 
 // The hosts that were given the job less than a minute ago.
 fn Auditor.asked_lately(self, job: Int, now: Duration) -> List<Int> {
-  @asked(job).filter(id => now < @assigned[(job, id)].deadline)
+  @asked(job).filter(host => now < @assigned[(job, host)].deadline)
 }
 
 // No job waits for a banned owner, so their hosts don't count.
 fn Auditor.at_work(self, job: Int, now: Duration) -> List<Int> {
-  @asked_lately(job, now).filter(id => not @results.has((job, id)) and not @is_banned(id))
+  @asked_lately(job, now).filter(host => not @results.has((job, host)) and not @is_banned(host))
 }
 
 // A job waits only for each owner's first copy, and only until it has a result from that owner.
 fn Auditor.awaited(self, job: Int, now: Duration) -> List<Int> {
-  @at_work(job, now).filter(id => {
-    copies = @asked(job).filter(other => @owner(other) == @owner(id))
-    copies[0] == id and not copies.any(other => @results.has((job, other)))
+  @at_work(job, now).filter(host => {
+    copies = @asked(job).filter(other => @owner(other) == @owner(host))
+    copies[0] == host and not copies.any(other => @results.has((job, other)))
   })
 }
 
 // The job that the host has been given and hasn't uploaded.
-fn Auditor.unfinished(self, id: Int) -> Int? {
-  (try @assigned.keys().first_where(key => key.1 == id and not @results.has(key))).0
+fn Auditor.unfinished(self, host: Int) -> Int? {
+  (try @assigned.keys().first_where(key => key.1 == host and not @results.has(key))).0
 }
 
 fn Auditor.agree(self, job: Int, hosts: [Int]) -> Bool {
@@ -119,23 +119,23 @@ fn Auditor.agree(self, job: Int, hosts: [Int]) -> Bool {
   true
 }
 
-pub fn Auditor.is_trusted(self, id: Int) -> Bool {
-  @scenario.rules.trusted == @scenario.machines[id].owner
+pub fn Auditor.is_trusted(self, host: Int) -> Bool {
+  @scenario.rules.trusted == @scenario.machines[host].owner
 }
 
 // How many results these hosts' count as, leaving records aside.
-fn Auditor.worth(self, hosts: [Int]) -> Int { hosts.size + hosts.count(id => @is_trusted(id)) }
+fn Auditor.worth(self, hosts: [Int]) -> Int { hosts.size + hosts.count(host => @is_trusted(host)) }
 
 fn Auditor.are_enough(self, hosts: [Int]) -> Bool {
-  good = hosts.filter(id => not @is_poor(id))
+  good = hosts.filter(host => not @is_poor(host))
   2 * @worth(good) + (hosts.size - good.size) >= 2 * Int(@scenario.rules.quorum)
 }
 
 fn any_group(hosts: [Int], will_do: fn([Int]) -> Bool) -> Bool {
   for subset in 0..1 << hosts.size {
     var group = List<Int>()
-    for at, id in hosts {
-      if (subset >> at) & 1 == 1 { group.push(id) }
+    for at, host in hosts {
+      if (subset >> at) & 1 == 1 { group.push(host) }
     }
 
     if will_do(group) { return true }
@@ -154,38 +154,38 @@ pub fn Auditor.reason(self, job: Int, now: Duration) -> Reason? {
   Rules { quorum, tolerance, score_count, .. } = @scenario.rules
   voters = @voters(job)
   counted_on = voters + @awaited(job, now)
-  unanswered = @asked(job).filter(id => not @results.has((job, id)) and not @is_banned(id))
+  unanswered = @asked(job).filter(host => not @results.has((job, host)) and not @is_banned(host))
   overdue = @worth(unanswered) - @worth(@at_work(job, now))
   if @worth(counted_on) + overdue < quorum { return :too_few }
   if @worth(counted_on) < quorum { return :overdue }
 
-  results = voters.map(id => @results[(job, id)])
+  results = voters.map(host => @results[(job, host)])
   if results.any(a => a.size != score_count or results.any(b => not within(a, b, tolerance))) {
     return :conflict
   }
 
   if voters.any(a => voters.any(b => a != b and @owner(a) == @owner(b))) { return :shared_owner }
 
-  if counted_on.any(id => @is_poor(id)) { :poor_record } else { none }
+  if counted_on.any(host => @is_poor(host)) { :poor_record } else { none }
 }
 
-fn Auditor.may_ask(self, job: Int, id: Int, now: Duration) -> Bool {
+fn Auditor.may_ask(self, job: Int, host: Int, now: Duration) -> Bool {
   not @answers.has(job)
-    and not @is_banned(id)
-    and not @assigned.has((job, id))
-    and @asked_lately(job, now).count(other => @owner(other) == @owner(id)) < 2
+    and not @is_banned(host)
+    and not @assigned.has((job, host))
+    and @asked_lately(job, now).count(other => @owner(other) == @owner(host)) < 2
 }
 
 // Whether the job needs another result, and this host may be asked for it.
-fn Auditor.should_ask(self, job: Int, id: Int, now: Duration) -> Bool {
-  @may_ask(job, id, now) and not @could_settle(job, @awaited(job, now))
+fn Auditor.should_ask(self, job: Int, host: Int, now: Duration) -> Bool {
+  @may_ask(job, host, now) and not @could_settle(job, @awaited(job, now))
 }
 
 // A host may only be left idle if each job that it could help has a real quorum on its way. However
 // many machines an owner has, a job waits for that owner for one minute in all.
-pub fn Auditor.check_not_needed(self, now: Duration, id: Int) {
+pub fn Auditor.check_not_needed(self, now: Duration, host: Int) {
   for job in 0..@scenario.job_count {
-    if not @may_ask(job, id, now) { continue }
+    if not @may_ask(job, host, now) { continue }
     had_their_minute = @asked(job).filter(other => now >= @assigned[(job, other)].deadline)
     on_the_way = @at_work(job, now).filter(other => {
       had_their_minute.all(earlier => @owner(earlier) != @owner(other))
@@ -201,19 +201,19 @@ pub fn Auditor.check_not_needed(self, now: Duration, id: Int) {
 
 // The quorum's earliest result from a host with a good record, or else its earliest of all.
 fn Auditor.due_answer(self, job: Int, quorum: [Int]) -> List<Int> {
-  members = @uploaders(job).filter(id => quorum.has(id))
-  @results[(job, members.first_where(id => not @is_poor(id)) else members[0])]
+  members = @uploaders(job).filter(host => quorum.has(host))
+  @results[(job, members.first_where(host => not @is_poor(host)) else members[0])]
 }
 
 // The validator has to give a host the first job that needs it, so it can't stop asking too soon.
-pub fn Auditor.due_reply(self, now: Duration, id: Int, request: Request) -> Reply {
+pub fn Auditor.due_reply(self, now: Duration, host: Int, request: Request) -> Reply {
   if request is :upload(job, _) {
-    return if @assigned.has((job, id)) { :received(job) } else { :not_yours(job) }
+    return if @assigned.has((job, host)) { :received(job) } else { :not_yours(job) }
   }
 
-  if @unfinished(id) is some(job) { return :work(job) }
+  if @unfinished(host) is some(job) { return :work(job) }
   for job in 0..@scenario.job_count {
-    if @should_ask(job, id, now) { return :work(job) }
+    if @should_ask(job, host, now) { return :work(job) }
   }
 
   :no_work
@@ -221,26 +221,26 @@ pub fn Auditor.due_reply(self, now: Duration, id: Int, request: Request) -> Repl
 
 pub fn Auditor.check_entry(edit self, entry: Entry) {
   match entry {
-    :assigned(job, id, assignment) => {
+    :assigned(job, host, assignment) => {
       asked_at = assignment.deadline - 1m
-      expect @unfinished(id) is none
-      expect @should_ask(job, id, asked_at)
+      expect @unfinished(host) is none
+      expect @should_ask(job, host, asked_at)
       expect assignment.reason == @reason(job, asked_at)
-      @assigned[(job, id)] = assignment
+      @assigned[(job, host)] = assignment
     }
-    :uploaded(job, id, scores) => {
-      expect @assigned.has((job, id)) and not @results.has((job, id))
-      @results[(job, id)] = scores
-      if @answers.has(job) { @late.add((job, id)) }
-      if @is_check(job) and @is_untrue(job, scores) { @failed.add((job, id)) }
+    :uploaded(job, host, scores) => {
+      expect @assigned.has((job, host)) and not @results.has((job, host))
+      @results[(job, host)] = scores
+      if @answers.has(job) { @late.add((job, host)) }
+      if @is_check(job) and @is_untrue(job, scores) { @failed.add((job, host)) }
     }
     :accepted(job, hosts) => {
-      quorum = hosts.map(id => Int(id))
+      quorum = hosts.map(host => Int(host))
       expect not @answers.has(job) and @agree(job, quorum) and @are_enough(quorum)
-      expect quorum.any(id => not @is_trusted(id))
+      expect quorum.any(host => not @is_trusted(host))
       @answers[job] = @due_answer(job, quorum)
       expect not (@is_check(job) and @is_untrue(job, @answers[job]))
-      for id in quorum { @in_quorum.add((job, id)) }
+      for host in quorum { @in_quorum.add((job, host)) }
     }
   }
 }
@@ -264,17 +264,19 @@ pub fn Auditor.observe(edit self, now: Duration, event: Event) {
     :validator_restarted => @restarted_at = now
 
     // Each reply is true of just the entries that have been reported as safely on disk.
-    :replied(id, :work(job)) => { expect @unfinished(id) == job }
-    :replied(id, :no_work) => { expect @unfinished(id) is none }
-    :replied(id, :not_yours(job)) => { expect not @assigned.has((job, id)) }
-    :replied(id, :received(job)) => { expect @results.has((job, id)) }
-    :repeated_upload(job, id) => { expect @results.has((job, id)) }
+    :replied(host, :work(job)) => { expect @unfinished(host) == job }
+    :replied(host, :no_work) => { expect @unfinished(host) is none }
+    :replied(host, :not_yours(job)) => { expect not @assigned.has((job, host)) }
+    :replied(host, :received(job)) => { expect @results.has((job, host)) }
+    :repeated_upload(job, host) => { expect @results.has((job, host)) }
     else => {}
   }
 
-  if event is :saved(:uploaded(job, id, _)) and @failed.has((job, id)) {
-    @due_next.push_back((now, :failed_check(job, id)))
-    if @strikes(id) == @scenario.strike_limit { @due_next.push_back((now, :banned(@owner(id)))) }
+  if event is :saved(:uploaded(job, host, _)) and @failed.has((job, host)) {
+    @due_next.push_back((now, :failed_check(job, host)))
+    if @strikes(host) == @scenario.strike_limit {
+      @due_next.push_back((now, :banned(@owner(host))))
+    }
   }
 }
 
@@ -282,16 +284,16 @@ pub fn Auditor.observe(edit self, now: Duration, event: Event) {
 // is left waiting.
 pub fn Auditor.check_ledger(self, ledger: Ledger) {
   expect @due_next.is_empty()
-  for id in 0..@scenario.machines.size {
-    expect ledger.records[id] == @record(id) and ledger.is_banned(id) == @is_banned(id)
-    expect (ledger.standing(id) == :poor) == @is_poor(id)
+  for host in 0..@scenario.machines.size {
+    expect ledger.records[host] == @record(host) and ledger.is_banned(host) == @is_banned(host)
+    expect (ledger.standing(host) == :poor) == @is_poor(host)
   }
 
   for job in 0..@scenario.job_count {
     kept = ledger.jobs[job]
     expect kept.assignments.size == @asked(job).size and kept.uploads.size == @uploaders(job).size
-    for id, assignment in kept.assignments { expect assignment == @assigned[(job, id)] }
-    for id, upload in kept.uploads { expect upload.scores == @results[(job, id)] }
+    for host, assignment in kept.assignments { expect assignment == @assigned[(job, host)] }
+    for host, upload in kept.uploads { expect upload.scores == @results[(job, host)] }
     expect kept.accepted?.answer == @answers.get(job)
     expect @answers.has(job) or not @could_settle(job, [])
   }
@@ -301,11 +303,11 @@ pub fn Auditor.check_ledger(self, ledger: Ledger) {
 // of its assignments, and for each job that has no answer unless it's banned.
 pub fn Auditor.owed(self) -> List<(Int, Int)> {
   var pairs = List<(Int, Int)>()
-  for id, machine in @scenario.machines {
+  for host, machine in @scenario.machines {
     for job in 0..@scenario.job_count {
-      if machine.behavior == :quitter or @results.has((job, id)) { continue }
-      if @assigned.has((job, id)) or not (@answers.has(job) or @is_banned(id)) {
-        pairs.push((job, id))
+      if machine.behavior == :quitter or @results.has((job, host)) { continue }
+      if @assigned.has((job, host)) or not (@answers.has(job) or @is_banned(host)) {
+        pairs.push((job, host))
       }
     }
   }

@@ -74,8 +74,8 @@ fn command_line(scenario: Scenario) -> Text {
 test "the command runs the scenario that its options describe" (seed: u64) with scenarios {
   scenario = each(variants_of(random_scenario(seed)))
   var roster = Roster { machines: scenario.machines }, expected = List<u8>()
-  for id, machine in scenario.machines {
-    number = scenario.machines[..id + 1].count(other => other.owner == machine.owner)
+  for host, machine in scenario.machines {
+    number = scenario.machines[..host + 1].count(other => other.owner == machine.owner)
     roster.names.push("o{machine.owner}-{number}")
     roster.owner_names.push_unique("o{machine.owner}")
   }

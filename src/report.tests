@@ -9,7 +9,7 @@ import ./simulation { Tally }
 fn roster_for(scenario: Scenario) -> Roster {
   Roster {
     machines: scenario.machines,
-    names: List.filled_by(scenario.machines.size, id => "host{id}"),
+    names: List.filled_by(scenario.machines.size, host => "host{host}"),
     owner_names: List.filled_by(scenario.machines.size, owner => "owner{owner}"),
   }
 }
@@ -33,7 +33,8 @@ fn in_words(reason: Reason) -> Text {
 }
 
 fn jobs_given_up(audit: Auditor) -> Set<Int> {
-  owed = audit.owed().filter(((job, id)) => not audit.answers.has(job) and not audit.is_banned(id))
+  owed =
+    audit.owed().filter(((job, host)) => not audit.answers.has(job) and not audit.is_banned(host))
   Set.of(owed.map(((job, _)) => job))
 }
 
@@ -48,13 +49,13 @@ fn due_conclusion(audit: Auditor, job: Int) -> Text {
   "accepted {answer}, but the truth is {audit.scenario.folding().true_scores(job)}"
 }
 
-fn due_verdict(audit: Auditor, job: Int, id: Int) -> Text {
-  scores = audit.results.get((job, id)) else return "no result -"
-  end = if audit.failed.has((job, id)) { ", failed check {scores}" } else { " {scores}" }
+fn due_verdict(audit: Auditor, job: Int, host: Int) -> Text {
+  scores = audit.results.get((job, host)) else return "no result -"
+  end = if audit.failed.has((job, host)) { ", failed check {scores}" } else { " {scores}" }
   answer = audit.answers.get(job) else return "pending{end}"
-  if audit.in_quorum.has((job, id)) { return "valid, in quorum{end}" }
+  if audit.in_quorum.has((job, host)) { return "valid, in quorum{end}" }
   word = if within(scores, answer, audit.scenario.rules.tolerance) { "valid" } else { "invalid" }
-  if audit.late.has((job, id)) { "{word}, late{end}" } else { "{word}{end}" }
+  if audit.late.has((job, host)) { "{word}, late{end}" } else { "{word}{end}" }
 }
 
 // What the report should say, going by the run's events. Only the network counts its messages.
@@ -71,28 +72,28 @@ fn due_report(audit: Auditor, events: [Event], traffic: Traffic) -> List<Text> {
     }
 
     lines.push("Job {job + 1}: {due_conclusion(audit, job)}{mark}")
-    for id in audit.asked(job) {
-      reason = audit.assigned[(job, id)].reason
+    for host in audit.asked(job) {
+      reason = audit.assigned[(job, host)].reason
       why = if reason == :too_few { "" } else { " asked because {in_words(reason)}" }
-      lines.push("host{id} {due_verdict(audit, job, id)}{why}")
+      lines.push("host{host} {due_verdict(audit, job, host)}{why}")
     }
 
     lines.push("")
   }
 
   lines.push("Host Kind Record Valid Invalid Credit")
-  for id, machine in scenario.machines {
-    standing = if audit.is_banned(id) {
+  for host, machine in scenario.machines {
+    standing = if audit.is_banned(host) {
       "banned"
-    } else if audit.is_poor(id) {
+    } else if audit.is_poor(host) {
       "poor"
     } else {
       "good"
     }
 
-    record = audit.record(id)
+    record = audit.record(host)
     counts = "{record.valid} {record.invalid} {10 * record.valid}"
-    lines.push("host{id} {machine.behavior.name} {standing} {counts}")
+    lines.push("host{host} {machine.behavior.name} {standing} {counts}")
   }
 
   accepted = audit.answers.size
@@ -114,8 +115,8 @@ fn due_report(audit: Auditor, events: [Event], traffic: Traffic) -> List<Text> {
     checks = scenario.job_count.ceil_div(scenario.check_spacing)
     lines.push("Checks: on {checks} of the jobs, failed by {audit.failed.size} of the results")
     var banned = Set<Int>()
-    for id, machine in scenario.machines {
-      if audit.is_banned(id) { banned.add(machine.owner) }
+    for host, machine in scenario.machines {
+      if audit.is_banned(host) { banned.add(machine.owner) }
     }
 
     lines.push("Banned: {banned.size} of the owners")

@@ -79,7 +79,7 @@ type World {
 
 // Whether the ledger has any assignment or result that the action tells a host of.
 spec fn tells_only(action: Action, ledger: Ledger) -> Bool {
-  if action is :deliver_reply(id, reply) { is_recorded(ledger, id, reply) }
+  if action is :deliver_reply(host, reply) { is_recorded(ledger, host, reply) }
 }
 
 // Calls `observe` with each event and its time.
@@ -99,15 +99,15 @@ fn World.new(scenario: Scenario) -> World {
   var rng = random.new(scenario.seed)
   faults = scenario.faults
   network = Network.new(faults.loss, faults.duplicates, random.new(rng.next()))
-  hosts = scenario.machines.map(each_machine => {
-    Host.new(each_machine.owner, each_machine.behavior, random.new(rng.next()))
+  hosts = scenario.machines.map(machine => {
+    Host.new(machine.owner, machine.behavior, random.new(rng.next()))
   })
 
   var disk = Disk.new()
   server = Server.start(scenario.project(), edit disk)
   safe: ProofOnly<Snapshot> = proof_only(server.snapshot())
   var world = World { scenario, rng, network, hosts, disk, server, safe }
-  for id in 0..scenario.machines.size { world.agenda.add(0s, :wake(id)) }
+  for host in 0..scenario.machines.size { world.agenda.add(0s, :wake(host)) }
   world
 }
 
@@ -141,17 +141,17 @@ fn World.perform(edit self, action: Action) {
 
   now = @agenda.now
   match action {
-    :wake(id) => {
+    :wake(host) => {
       folding = @scenario.folding()
       var requests = List<Request>()
-      @step_host(id, (edit woken) => requests = woken.wake(now, folding))
-      for request in requests { @send(:deliver_request(id, request)) }
+      @step_host(host, (edit woken) => requests = woken.wake(now, folding))
+      for request in requests { @send(:deliver_request(host, request)) }
     }
-    :deliver_request(id, request) => @deliver_request(id, request)
-    :deliver_reply(id, reply) => {
-      was_working = @hosts[id].is_working()
-      @step_host(id, (edit receiver) => receiver.receive(now, reply))
-      if @hosts[id].is_working() and not was_working { @maybe_crash_host(id) }
+    :deliver_request(host, request) => @deliver_request(host, request)
+    :deliver_reply(host, reply) => {
+      was_working = @hosts[host].is_working()
+      @step_host(host, (edit receiver) => receiver.receive(now, reply))
+      if @hosts[host].is_working() and not was_working { @maybe_crash_host(host) }
     }
     :sync => @sync()
     :crash_validator => {
@@ -166,10 +166,10 @@ fn World.perform(edit self, action: Action) {
       @events.push(:validator_restarted)
       @start_server()
     }
-    :crash_host(id) => {
-      @step_host(id, (edit crashed) => crashed.crash(now))
+    :crash_host(host) => {
+      @step_host(host, (edit crashed) => crashed.crash(now))
       @tally.host_crashes += 1
-      @events.push(:host_crashed(id))
+      @events.push(:host_crashed(host))
     }
   }
 }
@@ -182,19 +182,21 @@ fn World.send(edit self, delivery: Action) {
 }
 
 // If the step moves the host's alarm, the old wake-up stays on the agenda, and the host ignores it.
-fn World.step_host(edit self, id: HostId, step: fn(edit Host)) {
-  before = @hosts[id].alarm
-  had_gone = @hosts[id].has_gone()
-  step(edit @hosts[id])
-  if @hosts[id].has_gone() and not had_gone { @hosts_gone += 1 }
-  if @hosts[id].alarm is some(due) and before != due { @agenda.add(due - @agenda.now, :wake(id)) }
+fn World.step_host(edit self, host: HostId, step: fn(edit Host)) {
+  before = @hosts[host].alarm
+  had_gone = @hosts[host].has_gone()
+  step(edit @hosts[host])
+  if @hosts[host].has_gone() and not had_gone { @hosts_gone += 1 }
+  if @hosts[host].alarm is some(due) and before != due {
+    @agenda.add(due - @agenda.now, :wake(host))
+  }
 }
 
-fn World.deliver_request(edit self, id: HostId, request: Request) {
+fn World.deliver_request(edit self, host: HostId, request: Request) {
   edit running = @server else return
   if not running.needs_sync() { @agenda.add(sync_time, :sync) }
   size_before = @disk.contents.size
-  running.receive(edit @disk, @agenda.now, id, request)
+  running.receive(edit @disk, @agenda.now, host, request)
   is_new_upload = request is :upload(_, _) and @disk.contents.size > size_before
   if is_new_upload { @maybe_crash_validator() }
 }
@@ -207,9 +209,9 @@ fn World.sync(edit self) {
     invariant every action in @agenda.pending() { tells_only(action, @safe.ledger) }
 
     // An upload that's acknowledged, and added nothing to the journal, had been stored before.
-    if held.reply is :received(job_id) and held.journal_size == @progress.bytes {
+    if held.reply is :received(id) and held.journal_size == @progress.bytes {
       @tally.repeated_uploads += 1
-      @events.push(:repeated_upload(job_id, held.host))
+      @events.push(:repeated_upload(id, held.host))
     }
 
     @note_saved_entries(held.journal_size)
@@ -230,19 +232,19 @@ fn World.note_saved_entries(edit self, end: Size) {
   entries = @progress.read_up_to(@disk, end, @agenda.now)
   for entry in entries {
     @events.push(:saved(entry))
-    if entry is :uploaded(job_id, id, _) {
+    if entry is :uploaded(id, host, _) {
       running = @server else panic("only a running validator saves")
-      @events.append(check_events(running.validator.ledger, job_id, id))
+      @events.append(check_events(running.validator.ledger, id, host))
     }
   }
 }
 
 // What came of checking a stored result. A failure and a ban follow from the upload's entry and
 // have none of their own, so no crash can part them from it.
-fn check_events(ledger: Ledger, job_id: JobId, id: HostId) -> List<Event> {
-  if not ledger.jobs[job_id].uploads[id].has_failed { return [] }
-  var events: List<Event> = [:failed_check(job_id, id)]
-  if ledger.led_to_ban(job_id, id) { events.push(:banned(ledger.project.owners[id])) }
+fn check_events(ledger: Ledger, id: JobId, host: HostId) -> List<Event> {
+  if not ledger.jobs[id].uploads[host].has_failed { return [] }
+  var events: List<Event> = [:failed_check(id, host)]
+  if ledger.led_to_ban(id, host) { events.push(:banned(ledger.project.owners[host])) }
   events
 }
 
@@ -258,9 +260,9 @@ fn World.maybe_crash_validator(edit self) {
   @agenda.add(@random_delay(sync_time * 2), :crash_validator)
 }
 
-fn World.maybe_crash_host(edit self, id: HostId) {
+fn World.maybe_crash_host(edit self, host: HostId) {
   if @rng.below(100) >= @scenario.faults.host_crashes { return }
-  @agenda.add(@random_delay(20s), :crash_host(id))
+  @agenda.add(@random_delay(20s), :crash_host(host))
 }
 
 fn World.random_delay(edit self, limit: Duration) -> Duration {
