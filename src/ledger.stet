@@ -1,6 +1,9 @@
 // What the validator knows: who was assigned each job, what they uploaded, which answer was
 // accepted, each host's record, and who is banned. Only this module can change it, so the rules
 // here hold whatever the rest of the program does.
+//
+// An answer *rests on* each owner in its quorum, unless its job is a check, whose answer is known
+// to be right. It's *suspect* once an owner that it rests on is banned.
 part proofs/ledger
 
 import ./checks { Checks }
@@ -59,8 +62,8 @@ pub type Ledger {
   set_aside: List<Record>,              // the part of each record that's from suspect answers
   strikes: Map<OwnerId, Size> = Map(),  // how many of each owner's results have failed
   pub readonly bans: Map<OwnerId, Ban> = Map(),
-  // the answers that a ban of each owner would put in doubt
-  backed: Map<OwnerId, List<JobId>> = Map(),
+  // the jobs whose answers rest on each owner. No check is among them.
+  resting: Map<OwnerId, List<JobId>> = Map(),
 }
   claim @jobs.size == @project.job_count and @records.size == @project.owners.size
 
@@ -68,7 +71,7 @@ pub type Ledger {
   claim every job in @jobs { is_accounted_for(job, @project.owners.size) }
 
   // Every accepted answer has a quorum behind it.
-  claim every job in @jobs { is_backed(job, @project) }
+  claim every job in @jobs { answer_has_quorum(job, @project) }
 
   // A record counts each of the host's assignments at most once, under its true verdict.
   claim every host, record in @records {
@@ -82,7 +85,7 @@ pub type Ledger {
     is_set_aside(aside, @jobs, @bans, host, @project.rules.tolerance)
   }
 
-  claim every owner: OwnerId { lists_backed(@backed.get(owner) else [], @jobs, owner) }
+  claim every owner: OwnerId { lists_resting(@resting.get(owner) else [], @jobs, owner) }
 
   // A job is marked exactly when it's a check, and a result exactly when it fails one.
   claim every id, job in @jobs { is_marked(job, id, @project.checks) }
@@ -173,7 +176,7 @@ spec fn failures(job: Job, owners: [OwnerId], owner: OwnerId) -> Int {
 
 // The answer is one of the quorum's results, and each of its ballots has what the host really
 // uploaded, and the host's real owner. None of them failed a check.
-spec fn is_backed(job: Job, project: Project) -> Bool {
+spec fn answer_has_quorum(job: Job, project: Project) -> Bool {
   accepted = job.accepted else return true
   form_quorum(accepted.quorum, project.rules)
     and accepted.quorum.size > 0
@@ -197,7 +200,7 @@ spec fn is_invalid(job: Job, host: Int, tolerance: Int) -> Bool {
 }
 
 // The job isn't a check, and it has an answer whose quorum has a banned owner.
-spec fn is_in_doubt(job: Job, bans: Map<OwnerId, Ban>) -> Bool {
+spec fn has_suspect_answer(job: Job, bans: Map<OwnerId, Ban>) -> Bool {
   not job.is_check
     and job.accepted is some(accepted)
     and any ballot in accepted.quorum { bans.has(ballot.owner) }
@@ -210,9 +213,9 @@ spec fn is_set_aside(
   host: Int,
   tolerance: Int,
 ) -> Bool {
-  aside.valid == jobs.count(job => is_valid(job, host, tolerance) and is_in_doubt(job, bans))
+  aside.valid == jobs.count(job => is_valid(job, host, tolerance) and has_suspect_answer(job, bans))
     and aside.invalid
-      == jobs.count(job => is_invalid(job, host, tolerance) and is_in_doubt(job, bans))
+      == jobs.count(job => is_invalid(job, host, tolerance) and has_suspect_answer(job, bans))
 }
 
 spec fn is_kept(before: Job, after: Job) -> Bool {
@@ -237,10 +240,9 @@ pub fn Job.verdict(self, host: HostId, tolerance: Tolerance) -> Verdict? {
   if matches(upload.scores, accepted.answer, tolerance) { :valid } else { :invalid }
 }
 
-// Whether the job's answer was taken on the word of an owner who is now banned. A check's is known
-// to be right.
+// Whether the job's answer rests on an owner who is now banned. A check's never does.
 pub fn Job.is_suspect(self, bans: Map<OwnerId, Ban>) -> Bool {
-  claim result == is_in_doubt(self, bans)
+  claim result == has_suspect_answer(self, bans)
 
   not @is_check
     and @accepted is some(accepted)
@@ -266,18 +268,18 @@ pub fn Ledger.led_to_ban(self, id: JobId, host: HostId) -> Bool {
   @bans.get(@project.owners[host]) == Ban { job: id, host }
 }
 
-// The jobs whose answers were taken on the owner's word.
-pub fn Ledger.backed_by(self, owner: OwnerId) -> [JobId] { @backed.get(owner) else [] }
+// The jobs whose answers a ban of the owner makes suspect. No check is among them.
+pub fn Ledger.jobs_resting_on(self, owner: OwnerId) -> [JobId] { @resting.get(owner) else [] }
 
 // Verdicts on suspect answers earn credit, but have no bearing on a host's standing.
 pub fn Ledger.standing(self, host: HostId) -> Standing {
   // It's poor while more than one in five of the host's other verdicts are invalid.
   claim (result == :poor)
     == (4 * @jobs.count(
-      job => is_invalid(job, host, @project.rules.tolerance) and not is_in_doubt(job, @bans)
+      job => is_invalid(job, host, @project.rules.tolerance) and not has_suspect_answer(job, @bans)
     )
       > @jobs.count(
-        job => is_valid(job, host, @project.rules.tolerance) and not is_in_doubt(job, @bans)
+        job => is_valid(job, host, @project.rules.tolerance) and not has_suspect_answer(job, @bans)
       ))
 
   proof verdicts_split(@jobs, @bans, host, @project.rules.tolerance)
@@ -363,13 +365,13 @@ pub fn Ledger.upload(edit self, id: JobId, host: HostId, scores: Scores) {
   if @strikes[owner] != @project.checks.strike_limit { return }
 
   tolerance = @project.rules.tolerance
-  ids = @backed.get(owner) else []
+  ids = @resting.get(owner) else []
   set_aside_verdicts(edit @set_aside, @jobs, ids, @bans, tolerance)
   @bans[owner] = Ban { job: id, host }
   prove every other, aside in @set_aside {
     is_set_aside(aside, @jobs, @bans, other, tolerance)
   } by {
-    doubt_spreads(@jobs, ids, old @bans, @bans, owner, other, tolerance)
+    suspicion_spreads(@jobs, ids, old @bans, @bans, owner, other, tolerance)
   }
 }
 
@@ -417,7 +419,7 @@ pub fn Ledger.accept(edit self, id: JobId, hosts: [HostId]) {
   prove identical(quorum, hosts.map(host => ballot_of(self, id, host)))
   if not @project.rules.is_quorum(quorum) { fail Refusal.no_quorum }
 
-  if not @jobs[id].is_check { add_backers(edit @backed, id, quorum) }
+  if not @jobs[id].is_check { add_resting(edit @resting, id, quorum) }
   @jobs[id].accepted = Acceptance { answer: quorum[0].scores, quorum }
   add_verdicts(edit @records, @jobs[id], @project.rules.tolerance)
 }
@@ -474,17 +476,18 @@ fn add_verdicts(edit records: List<Record>, job: Job, tolerance: Tolerance) {
   }
 }
 
-fn add_backers(edit backed: Map<OwnerId, List<JobId>>, id: JobId, quorum: [Ballot]) {
+// Lists the job under each owner in its quorum. The job mustn't be a check.
+fn add_resting(edit resting: Map<OwnerId, List<JobId>>, id: JobId, quorum: [Ballot]) {
   proved require every i in 0..quorum.size {
     every j in 0..i { quorum[i].owner != quorum[j].owner }
   }
 
-  claim every owner: OwnerId { is_added_for(owner, old backed, backed, id, quorum) }
+  claim every owner: OwnerId { is_added_for(owner, old resting, resting, id, quorum) }
 
   for at, ballot in quorum {
-    invariant every owner: OwnerId { is_added_for(owner, old backed, backed, id, quorum[..at]) }
+    invariant every owner: OwnerId { is_added_for(owner, old resting, resting, id, quorum[..at]) }
 
-    backed.get_or_insert(ballot.owner, []).push(id)
+    resting.get_or_insert(ballot.owner, []).push(id)
   }
 }
 

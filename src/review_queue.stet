@@ -86,7 +86,7 @@ fn ReviewQueue.note_ban(edit self, ledger: Ledger, banned: OwnerId) -> List<Host
     if owner == banned { reweighed.add(host) }
   }
 
-  for id in ledger.backed_by(banned) {
+  for id in ledger.jobs_resting_on(banned) {
     for host, _ in ledger.jobs[id].uploads {
       if @has_new_standing(ledger, host) { reweighed.add(host) }
     }

@@ -1,7 +1,7 @@
 // Why the verdicts that are set aside are just those on suspect answers.
 part of ledger
 
-// Whether the job's answer was taken on the owner's word.
+// The job isn't a check, and it has an answer whose quorum has the owner.
 spec fn rests_on(job: Job, owner: OwnerId) -> Bool {
   not job.is_check
     and job.accepted is some(accepted)
@@ -9,7 +9,7 @@ spec fn rests_on(job: Job, owner: OwnerId) -> Bool {
 }
 
 // Whether the list has each job that rests on the owner once, and nothing else.
-spec fn lists_backed(ids: [JobId], jobs: [Job], owner: OwnerId) -> Bool {
+spec fn lists_resting(ids: [JobId], jobs: [Job], owner: OwnerId) -> Bool {
   every id: JobId {
     ids.count(listed => listed == id) == Int(id < jobs.size and rests_on(jobs[id], owner))
   }
@@ -39,7 +39,7 @@ spec fn still_counts(
 ) -> Bool {
   jobs.get(id) is some(job)
     and has_verdict(job, host, verdict, tolerance)
-    and not is_in_doubt(job, bans)
+    and not has_suspect_answer(job, bans)
 }
 
 spec fn has_verdict(job: Job, host: Int, verdict: Verdict, tolerance: Int) -> Bool {
@@ -66,7 +66,7 @@ spec fn has_added(
 }
 
 // After a ban, the suspect answers are those from before, and those that rest on the owner.
-proof fn doubt_spreads(
+proof fn suspicion_spreads(
   jobs: [Job],
   ids: [JobId],
   before: Map<OwnerId, Ban>,
@@ -75,21 +75,21 @@ proof fn doubt_spreads(
   host: Int,
   tolerance: Int,
 ) {
-  require lists_backed(ids, jobs, owner)
+  require lists_resting(ids, jobs, owner)
   require every other: OwnerId { after.has(other) == (other == owner or before.has(other)) }
-  claim jobs.count(job => is_valid(job, host, tolerance) and is_in_doubt(job, after))
-    == jobs.count(job => is_valid(job, host, tolerance) and is_in_doubt(job, before))
+  claim jobs.count(job => is_valid(job, host, tolerance) and has_suspect_answer(job, after))
+    == jobs.count(job => is_valid(job, host, tolerance) and has_suspect_answer(job, before))
       + ids.count(id => still_counts(jobs, id, before, host, :valid, tolerance))
-  claim jobs.count(job => is_invalid(job, host, tolerance) and is_in_doubt(job, after))
-    == jobs.count(job => is_invalid(job, host, tolerance) and is_in_doubt(job, before))
+  claim jobs.count(job => is_invalid(job, host, tolerance) and has_suspect_answer(job, after))
+    == jobs.count(job => is_invalid(job, host, tolerance) and has_suspect_answer(job, before))
       + ids.count(id => still_counts(jobs, id, before, host, :invalid, tolerance))
 
-  doubt_spreads_up_to(jobs, ids, before, after, owner, host, :valid, tolerance, jobs.size)
-  doubt_spreads_up_to(jobs, ids, before, after, owner, host, :invalid, tolerance, jobs.size)
+  suspicion_spreads_up_to(jobs, ids, before, after, owner, host, :valid, tolerance, jobs.size)
+  suspicion_spreads_up_to(jobs, ids, before, after, owner, host, :invalid, tolerance, jobs.size)
 }
 
 // The same for one verdict, and for the jobs before `end`.
-proof fn doubt_spreads_up_to(
+proof fn suspicion_spreads_up_to(
   jobs: [Job],
   ids: [JobId],
   before: Map<OwnerId, Ban>,
@@ -100,17 +100,17 @@ proof fn doubt_spreads_up_to(
   tolerance: Int,
   end: Size,
 ) {
-  require end <= jobs.size, lists_backed(ids, jobs, owner)
+  require end <= jobs.size, lists_resting(ids, jobs, owner)
   require every other: OwnerId { after.has(other) == (other == owner or before.has(other)) }
   claim jobs[..end].count(
-    job => has_verdict(job, host, verdict, tolerance) and is_in_doubt(job, after)
+    job => has_verdict(job, host, verdict, tolerance) and has_suspect_answer(job, after)
   )
     == jobs[..end].count(
-      job => has_verdict(job, host, verdict, tolerance) and is_in_doubt(job, before)
+      job => has_verdict(job, host, verdict, tolerance) and has_suspect_answer(job, before)
     ) + ids.count(id => id < end and still_counts(jobs, id, before, host, verdict, tolerance))
 
   if end > 0 {
-    doubt_spreads_up_to(jobs, ids, before, after, owner, host, verdict, tolerance, end - 1)
+    suspicion_spreads_up_to(jobs, ids, before, after, owner, host, verdict, tolerance, end - 1)
     one_more_job(jobs, ids, before, host, verdict, tolerance, end - 1)
   }
 }
@@ -136,9 +136,9 @@ proof fn one_more_job(
 // Each verdict is on an answer that's suspect, or on one that isn't.
 proof fn verdicts_split(jobs: [Job], bans: Map<OwnerId, Ban>, host: Int, tolerance: Int) {
   claim jobs.count(job => is_valid(job, host, tolerance))
-    == jobs.count(job => is_valid(job, host, tolerance) and is_in_doubt(job, bans))
-      + jobs.count(job => is_valid(job, host, tolerance) and not is_in_doubt(job, bans))
+    == jobs.count(job => is_valid(job, host, tolerance) and has_suspect_answer(job, bans))
+      + jobs.count(job => is_valid(job, host, tolerance) and not has_suspect_answer(job, bans))
   claim jobs.count(job => is_invalid(job, host, tolerance))
-    == jobs.count(job => is_invalid(job, host, tolerance) and is_in_doubt(job, bans))
-      + jobs.count(job => is_invalid(job, host, tolerance) and not is_in_doubt(job, bans))
+    == jobs.count(job => is_invalid(job, host, tolerance) and has_suspect_answer(job, bans))
+      + jobs.count(job => is_invalid(job, host, tolerance) and not has_suspect_answer(job, bans))
 }
