@@ -75,8 +75,10 @@ pub type Ledger {
 
   // A record counts each of the host's assignments at most once, under its true verdict.
   claim every host, record in @records {
-    record.valid == @jobs.count(job => is_valid(job, host, @project.rules.tolerance))
-      and record.invalid == @jobs.count(job => is_invalid(job, host, @project.rules.tolerance))
+    every verdict: Verdict {
+      record.count(verdict)
+        == @jobs.count(job => has_verdict(job, host, verdict, @project.rules.tolerance))
+    }
   }
 
   // Just the verdicts on suspect answers are set aside, each once.
@@ -189,14 +191,11 @@ spec fn answer_has_quorum(job: Job, project: Project) -> Bool {
     }
 }
 
-spec fn is_valid(job: Job, host: Int, tolerance: Int) -> Bool {
+// A result has a verdict once its job has an answer, and is valid just if it matches that.
+spec fn has_verdict(job: Job, host: Int, verdict: Verdict, tolerance: Int) -> Bool {
   job.accepted is some(accepted)
     and job.uploads.get(host) is some(upload)
-    and are_close(upload.scores, accepted.answer, tolerance)
-}
-
-spec fn is_invalid(job: Job, host: Int, tolerance: Int) -> Bool {
-  job.accepted is not none and job.uploads.has(host) and not is_valid(job, host, tolerance)
+    and (verdict == :valid) == are_close(upload.scores, accepted.answer, tolerance)
 }
 
 // The job isn't a check, and it has an answer whose quorum has a banned owner.
@@ -213,9 +212,11 @@ spec fn is_set_aside(
   host: Int,
   tolerance: Int,
 ) -> Bool {
-  aside.valid == jobs.count(job => is_valid(job, host, tolerance) and has_suspect_answer(job, bans))
-    and aside.invalid
-      == jobs.count(job => is_invalid(job, host, tolerance) and has_suspect_answer(job, bans))
+  every verdict: Verdict {
+    aside.count(verdict) == jobs.count(
+      job => has_verdict(job, host, verdict, tolerance) and has_suspect_answer(job, bans)
+    )
+  }
 }
 
 spec fn is_kept(before: Job, after: Job) -> Bool {
@@ -232,8 +233,9 @@ spec fn changes_only(before: [Job], after: [Job], id: Int) -> Bool {
 
 // Returns none until the host has uploaded a result and the job has an answer.
 pub fn Job.verdict(self, host: HostId, tolerance: Tolerance) -> Verdict? {
-  claim (result == :valid) == is_valid(self, host, tolerance)
-  claim (result == :invalid) == is_invalid(self, host, tolerance)
+  claim every verdict: Verdict {
+    (result == verdict) == has_verdict(self, host, verdict, tolerance)
+  }
 
   accepted = try @accepted
   upload = try @uploads.get(host)
@@ -274,16 +276,18 @@ pub fn Ledger.jobs_resting_on(self, owner: OwnerId) -> [JobId] { @resting.get(ow
 // Verdicts on suspect answers earn credit, but have no bearing on a host's standing.
 pub fn Ledger.standing(self, host: HostId) -> Standing {
   // It's poor while more than one in five of the host's other verdicts are invalid.
-  claim (result == :poor)
-    == (4 * @jobs.count(
-      job => is_invalid(job, host, @project.rules.tolerance) and not has_suspect_answer(job, @bans)
-    )
-      > @jobs.count(
-        job => is_valid(job, host, @project.rules.tolerance) and not has_suspect_answer(job, @bans)
-      ))
+  claim (result == :poor) == (4 * @counted(host, :invalid) > @counted(host, :valid))
 
   proof verdicts_split(@jobs, @bans, host, @project.rules.tolerance)
   @records[host].without(@set_aside[host]).standing()
+}
+
+// How often the host has had this verdict, on answers that aren't suspect.
+spec fn Ledger.counted(self, host: Int, verdict: Verdict) -> Int {
+  @jobs.count(
+    job => has_verdict(job, host, verdict, @project.rules.tolerance)
+      and not has_suspect_answer(job, @bans)
+  )
 }
 
 // Whether the host has a result for the job that may join a quorum.
@@ -369,9 +373,14 @@ pub fn Ledger.upload(edit self, id: JobId, host: HostId, scores: Scores) {
   set_aside_verdicts(edit @set_aside, @jobs, ids, @bans, tolerance)
   @bans[owner] = Ban { job: id, host }
   prove every other, aside in @set_aside {
-    is_set_aside(aside, @jobs, @bans, other, tolerance)
+    every verdict: Verdict {
+      aside.count(verdict) == @jobs.count(
+        each_job => has_verdict(each_job, other, verdict, tolerance)
+          and has_suspect_answer(each_job, @bans)
+      )
+    }
   } by {
-    suspicion_spreads(@jobs, ids, old @bans, @bans, owner, other, tolerance)
+    suspicion_spreads(@jobs, ids, old @bans, @bans, owner, other, verdict, tolerance, @jobs.size)
   }
 }
 
@@ -453,8 +462,9 @@ spec fn ballot_of(ledger: Ledger, id: Int, host: HostId) -> Ballot {
 }
 
 spec fn is_updated(before: Record, after: Record, job: Job, host: Int, tolerance: Int) -> Bool {
-  after.valid == before.valid + Int(is_valid(job, host, tolerance))
-    and after.invalid == before.invalid + Int(is_invalid(job, host, tolerance))
+  every verdict: Verdict {
+    after.count(verdict) == before.count(verdict) + Int(has_verdict(job, host, verdict, tolerance))
+  }
 }
 
 fn add_verdicts(edit records: List<Record>, job: Job, tolerance: Tolerance) {

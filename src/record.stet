@@ -8,6 +8,10 @@ pub type Verdict = valid | invalid
 // How many of a host's results have had each verdict.
 pub data Record { valid: Size = 0, invalid: Size = 0 }
 
+pub spec fn Record.count(self, verdict: Verdict) -> Int {
+  if verdict == :valid { @valid } else { @invalid }
+}
+
 pub fn Record.add(edit self, verdict: Verdict) {
   match verdict {
     :valid => @valid += 1

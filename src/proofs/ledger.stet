@@ -42,10 +42,6 @@ spec fn still_counts(
     and not has_suspect_answer(job, bans)
 }
 
-spec fn has_verdict(job: Job, host: Int, verdict: Verdict, tolerance: Int) -> Bool {
-  if verdict == :valid { is_valid(job, host, tolerance) } else { is_invalid(job, host, tolerance) }
-}
-
 // Whether each record has gained its host's verdicts on those of the jobs that aren't suspect.
 spec fn has_added(
   before: [Record],
@@ -56,40 +52,17 @@ spec fn has_added(
   tolerance: Int,
 ) -> Bool {
   after.size == before.size and every host, record in after {
-    record.valid
-        == before[host].valid
-          + ids.count(id => still_counts(jobs, id, bans, host, :valid, tolerance))
-      and record.invalid
-        == before[host].invalid
-          + ids.count(id => still_counts(jobs, id, bans, host, :invalid, tolerance))
+    every verdict: Verdict {
+      record.count(verdict)
+        == before[host].count(verdict)
+          + ids.count(id => still_counts(jobs, id, bans, host, verdict, tolerance))
+    }
   }
 }
 
-// After a ban, the suspect answers are those from before, and those that rest on the owner.
+// After a ban, the suspect answers are those from before, and those that rest on the owner. This
+// says so of the jobs before `end`.
 proof fn suspicion_spreads(
-  jobs: [Job],
-  ids: [JobId],
-  before: Map<OwnerId, Ban>,
-  after: Map<OwnerId, Ban>,
-  owner: OwnerId,
-  host: Int,
-  tolerance: Int,
-) {
-  require lists_resting(ids, jobs, owner)
-  require every other: OwnerId { after.has(other) == (other == owner or before.has(other)) }
-  claim jobs.count(job => is_valid(job, host, tolerance) and has_suspect_answer(job, after))
-    == jobs.count(job => is_valid(job, host, tolerance) and has_suspect_answer(job, before))
-      + ids.count(id => still_counts(jobs, id, before, host, :valid, tolerance))
-  claim jobs.count(job => is_invalid(job, host, tolerance) and has_suspect_answer(job, after))
-    == jobs.count(job => is_invalid(job, host, tolerance) and has_suspect_answer(job, before))
-      + ids.count(id => still_counts(jobs, id, before, host, :invalid, tolerance))
-
-  suspicion_spreads_up_to(jobs, ids, before, after, owner, host, :valid, tolerance, jobs.size)
-  suspicion_spreads_up_to(jobs, ids, before, after, owner, host, :invalid, tolerance, jobs.size)
-}
-
-// The same for one verdict, and for the jobs before `end`.
-proof fn suspicion_spreads_up_to(
   jobs: [Job],
   ids: [JobId],
   before: Map<OwnerId, Ban>,
@@ -110,7 +83,7 @@ proof fn suspicion_spreads_up_to(
     ) + ids.count(id => id < end and still_counts(jobs, id, before, host, verdict, tolerance))
 
   if end > 0 {
-    suspicion_spreads_up_to(jobs, ids, before, after, owner, host, verdict, tolerance, end - 1)
+    suspicion_spreads(jobs, ids, before, after, owner, host, verdict, tolerance, end - 1)
     one_more_job(jobs, ids, before, host, verdict, tolerance, end - 1)
   }
 }
@@ -135,10 +108,13 @@ proof fn one_more_job(
 
 // Each verdict is on an answer that's suspect, or on one that isn't.
 proof fn verdicts_split(jobs: [Job], bans: Map<OwnerId, Ban>, host: Int, tolerance: Int) {
-  claim jobs.count(job => is_valid(job, host, tolerance))
-    == jobs.count(job => is_valid(job, host, tolerance) and has_suspect_answer(job, bans))
-      + jobs.count(job => is_valid(job, host, tolerance) and not has_suspect_answer(job, bans))
-  claim jobs.count(job => is_invalid(job, host, tolerance))
-    == jobs.count(job => is_invalid(job, host, tolerance) and has_suspect_answer(job, bans))
-      + jobs.count(job => is_invalid(job, host, tolerance) and not has_suspect_answer(job, bans))
+  claim every verdict: Verdict {
+    jobs.count(job => has_verdict(job, host, verdict, tolerance))
+      == jobs.count(
+        job => has_verdict(job, host, verdict, tolerance) and has_suspect_answer(job, bans)
+      )
+        + jobs.count(
+          job => has_verdict(job, host, verdict, tolerance) and not has_suspect_answer(job, bans)
+        )
+  }
 }
