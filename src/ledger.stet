@@ -213,10 +213,19 @@ spec fn is_set_aside(
   tolerance: Int,
 ) -> Bool {
   every verdict: Verdict {
-    aside.count(verdict) == jobs.count(
-      job => has_verdict(job, host, verdict, tolerance) and has_suspect_answer(job, bans)
-    )
+    aside.count(verdict) == suspect_count(jobs, bans, host, verdict, tolerance)
   }
+}
+
+// How often the host has had this verdict on a suspect answer.
+spec fn suspect_count(
+  jobs: [Job],
+  bans: Map<OwnerId, Ban>,
+  host: Int,
+  verdict: Verdict,
+  tolerance: Int,
+) -> Int {
+  jobs.count(job => has_verdict(job, host, verdict, tolerance) and has_suspect_answer(job, bans))
 }
 
 spec fn is_kept(before: Job, after: Job) -> Bool {
@@ -357,30 +366,49 @@ pub fn Ledger.upload(edit self, id: JobId, host: HostId, scores: Scores) {
   if job.uploads.has(host) { fail Refusal.already_uploaded }
   has_failed = @project.checks.is_failed_by(id, scores)
   job.uploads[host] = Upload { scores, is_late: job.accepted is not none, has_failed }
-  if job.verdict(host, @project.rules.tolerance) is some(verdict) {
+  tolerance = @project.rules.tolerance
+  if job.verdict(host, tolerance) is some(verdict) {
     @records[host].add(verdict)
     if job.is_suspect(@bans) { @set_aside[host].add(verdict) }
   }
 
-  if not has_failed { return }
-
   owner = @project.owners[host]
-  @strikes.get_or_insert(owner, 0) += 1
-  if @strikes[owner] != @project.checks.strike_limit { return }
+  if has_failed and add_strike(edit @strikes, owner) == @project.checks.strike_limit {
+    ids = @resting.get(owner) else []
+    ban(edit @bans, edit @set_aside, owner, Ban { job: id, host }, @jobs, ids, tolerance)
+  }
+}
 
-  tolerance = @project.rules.tolerance
-  ids = @resting.get(owner) else []
-  set_aside_verdicts(edit @set_aside, @jobs, ids, @bans, tolerance)
-  @bans[owner] = Ban { job: id, host }
-  prove every other, aside in @set_aside {
+// Returns how many strikes the owner now has. This and `ban` take fields, because a method could
+// only be called once the ledger's claims held again.
+fn add_strike(edit strikes: Map<OwnerId, Size>, owner: OwnerId) -> Int {
+  strikes.get_or_insert(owner, 0) += 1
+  strikes[owner]
+}
+
+// Bans the owner, and sets aside the verdicts on the answers that this makes suspect. `ids` are the
+// jobs whose answers rest on the owner.
+fn ban(
+  edit bans: Map<OwnerId, Ban>,
+  edit set_aside: List<Record>,
+  owner: OwnerId,
+  cause: Ban,
+  jobs: [Job],
+  ids: [JobId],
+  tolerance: Tolerance,
+) {
+  proved require lists_resting(ids, jobs, owner)
+  proved require every host, aside in set_aside { is_set_aside(aside, jobs, bans, host, tolerance) }
+  claim every host, aside in set_aside { is_set_aside(aside, jobs, bans, host, tolerance) }
+
+  set_aside_verdicts(edit set_aside, jobs, ids, bans, tolerance)
+  bans[owner] = cause
+  prove every host, aside in set_aside {
     every verdict: Verdict {
-      aside.count(verdict) == @jobs.count(
-        each_job => has_verdict(each_job, other, verdict, tolerance)
-          and has_suspect_answer(each_job, @bans)
-      )
+      aside.count(verdict) == suspect_count(jobs, bans, host, verdict, tolerance)
     }
   } by {
-    suspicion_spreads(@jobs, ids, old @bans, @bans, owner, other, verdict, tolerance, @jobs.size)
+    suspicion_spreads(jobs, ids, old bans, bans, owner, host, verdict, tolerance, jobs.size)
   }
 }
 

@@ -75,12 +75,9 @@ proof fn suspicion_spreads(
 ) {
   require end <= jobs.size, lists_resting(ids, jobs, owner)
   require every other: OwnerId { after.has(other) == (other == owner or before.has(other)) }
-  claim jobs[..end].count(
-    job => has_verdict(job, host, verdict, tolerance) and has_suspect_answer(job, after)
-  )
-    == jobs[..end].count(
-      job => has_verdict(job, host, verdict, tolerance) and has_suspect_answer(job, before)
-    ) + ids.count(id => id < end and still_counts(jobs, id, before, host, verdict, tolerance))
+  claim suspect_count(jobs[..end], after, host, verdict, tolerance)
+    == suspect_count(jobs[..end], before, host, verdict, tolerance)
+      + ids.count(id => id < end and still_counts(jobs, id, before, host, verdict, tolerance))
 
   if end > 0 {
     suspicion_spreads(jobs, ids, before, after, owner, host, verdict, tolerance, end - 1)
@@ -110,11 +107,8 @@ proof fn one_more_job(
 proof fn verdicts_split(jobs: [Job], bans: Map<OwnerId, Ban>, host: Int, tolerance: Int) {
   claim every verdict: Verdict {
     jobs.count(job => has_verdict(job, host, verdict, tolerance))
-      == jobs.count(
-        job => has_verdict(job, host, verdict, tolerance) and has_suspect_answer(job, bans)
+      == suspect_count(jobs, bans, host, verdict, tolerance) + jobs.count(
+        job => has_verdict(job, host, verdict, tolerance) and not has_suspect_answer(job, bans)
       )
-        + jobs.count(
-          job => has_verdict(job, host, verdict, tolerance) and not has_suspect_answer(job, bans)
-        )
   }
 }
