@@ -24,14 +24,9 @@
 ### Answers and records
 - The accepted answer is the quorum's earliest result from a host with a good record, or its earliest
   of all if it has no such host.
-- A result is pending until its job has an answer, and late if it comes after that answer, whether or
-  not it met its deadline. A late result earns credit if it matches.
 - A result with the wrong number of scores never joins a quorum, and fails if its job is a check.
 - A result fails a check as it's stored, late or not. It still gets its verdict and any credit.
-- The report calls an answer wrong if a score is further from the truth than the tolerance plus the
-  noise.
-- A record is poor while more than one in five of its judged results are invalid, and its host then
-  counts for half. A new host's record is good, and a missed deadline doesn't count against it.
+- A new host's record is good, and a missed deadline doesn't count against it.
 - After a ban, the open jobs are weighed again at once, from the lowest number up.
 
 ### Asking for results
@@ -55,6 +50,6 @@
 - Jobs that are still open when a run ends count as undecided, whether or not it gave up on them.
 - An owner's name has only the letters a to z and digits, so that it has one spelling.
 - If an option is given more than once, the last one counts.
-- The command writes no file. It exits with 0 whatever the verdicts are, with 2 for a mistake in its
-  command line, and with 3 if it can't write its output. Output includes the help, and a pipe whose
-  reader has gone, as after `| head`, is one that can't be written.
+- The command exits with 0 whatever the verdicts are, with 2 for a mistake in its command line, and
+  with 3 if it can't write its output. Output includes the help, and a pipe whose reader has gone, as
+  after `| head`, is one that can't be written.

@@ -1,29 +1,79 @@
 # Accepting volunteers' results
 
-A validator for a volunteer protein folding project. It accepts an answer to a job once enough
-independent hosts agree, and asks for more results when they conflict, share an owner, are overdue
-or come from hosts with poor records. The command runs the validator and its hosts over a simulated
-network and disk, crashes them, and prints the verdicts and the credit earned.
+A volunteer protein folding project hands out jobs to machines that may be slow, faulty or dishonest.
+Its *validator* has to decide which of their results to believe, and whom to give credit. This
+program is such a validator, with a simulation to try it in. You choose the volunteers, and it runs
+them over a network that loses and repeats messages, crashes them and the validator, and reports what
+was accepted and who was paid. The science, the network and the disk are all made up, so it sends
+nothing and writes no file.
+
+Each machine is a *host*, and belongs to an *owner*. A result is a list of whole-number scores, and
+two results *match* if each score is within `--tolerance` of the other's. A job is settled by a
+*quorum*, which is `--quorum` results (2 by default) that all match one another and all come from
+different owners. One of those becomes the job's answer for good. Until then, the validator asks for
+more results when they conflict, share an owner, are overdue or come from hosts with poor records.
 
 ## Running it
-`stet build` writes the program to tmp/main.
+`stet build` writes the program to tmp/main. This run has three jobs and four hosts, two of which
+are ann's. The same command always prints the same report.
 
-    tmp/main                      # a mix of eight hosts
-    tmp/main --help               # the quorum, the tolerance, the faults and the other options
-    tmp/main --loss 50 --duplicates 50 --crashes 10
-    tmp/main ann:honest ann:honest                       # one owner can't settle anything
-    tmp/main mal:colluder max:colluder ann:slow bob:slow # two owners who collude can
-    tmp/main --loss 95 --jobs 1000 ann:honest bob:honest # the run gives up
-    tmp/main --trace --jobs 1 --crashes 1 --seed 3 ann:honest bob:honest mal:cheat
+    tmp/main --seed 2 --jobs 3 ann:honest ann:slow bob:faulty mal:cheat
 
-The last of those prints [test/reports/traced.out](test/reports/traced.out), whose verdicts are:
+It prints:
 
-    Job 1: accepted [1707, 6655, 9450]
-      mal-1  invalid           [3660, 5213, 1435]
-      ann-1  valid, in quorum  [1707, 6655, 9450]
-      bob-1  valid, in quorum  [1707, 6655, 9450]  asked because results conflict
+    Job 1: accepted [2828, 1725, 927]
+      mal-1  invalid           [8391, 7152, 5601]
+      ann-2  valid, late       [2828, 1723, 925]
+      ann-1  valid, in quorum  [2828, 1725, 927]   asked because a host has a poor record
+      bob-1  valid, in quorum  [2830, 1726, 924]   asked because a host has a poor record
 
-Give each host as OWNER:KIND.
+    Job 2: undecided, because results conflict
+      bob-1  pending  [6167, 5254, 5386]
+      ann-1  pending  [6171, 5255, 4363]
+      mal-1  pending  [4094, 3231, 2714]  asked because results conflict
+      ann-2  pending  [6170, 5256, 4364]  asked because results conflict
+
+    Job 3: accepted [5507, 2727, 5234]
+      mal-1  invalid           [3071, 8772, 7253]
+      bob-1  valid, in quorum  [5507, 2727, 5234]
+      ann-1  valid, in quorum  [5507, 2726, 5234]  asked because results conflict
+
+    Host   Kind    Record  Valid  Invalid  Credit
+    ann-1  honest  good        2        0      20
+    ann-2  slow    good        1        0      10
+    bob-1  faulty  good        2        0      20
+    mal-1  cheat   poor        0        2       0
+
+    Jobs:     2 accepted (0 wrong), 1 undecided
+    Uploads:  11 stored, 3 ignored as repeats
+    Messages: 3442 sent, 347 lost, 331 duplicated
+    Crashes:  2 of the validator, 0 of hosts
+
+### Reading the report
+**Each job** has its answer, or the reason that it has none. If an answer is *wrong*, with a score
+further from the truth than `--tolerance` plus `--noise`, the line gives the truth too. Below it is a
+row for each host that was asked, in order, where ann-2 is ann's second host. The row says why the
+host was asked, unless there were just too few results, and what came of it:
+- A result is *valid* if it matches the answer, and *invalid* if it doesn't. Those that settled the
+  job are *in quorum*.
+- A result is *late* if it came after the answer, whether or not it met its one-minute deadline. It's
+  judged like any other, so the slow ann-2 is still paid for job 1.
+- A result is *pending* while its job has no answer, and earns nothing. On job 2, bob spoiled a score
+  and mal forged them all. Only ann's hosts agree, and one owner can't settle a job.
+- A host has *no result* if none of its uploads for the job was stored.
+
+**The table** counts each host's verdicts, and gives it 10 credits for each valid result. A host's
+record is *poor* while more than one in five of its verdicts are invalid, as mal-1's is, and otherwise
+*good*. A result from a host with a poor record counts for only half in a quorum.
+
+**The totals** count the answers, and the faults that the run came through. An upload that's repeated
+is ignored, so it's never paid twice.
+
+### Choosing the hosts and faults
+`tmp/main --help` lists the options, which set the rules and how often each fault happens. With
+`--trace`, the program first prints each event as it happens, as in
+[test/reports/traced.out](test/reports/traced.out). Give each host as OWNER:KIND, or give none to get
+a mix of eight.
 
 | Kind | What it does |
 |-|-|
@@ -117,7 +167,8 @@ Nothing stops the options from asking for more time or memory than there is. Tim
   over 2 with one of 14.
 
 ## When a run gives up
-A run ends once nothing has been saved for a simulated hour, even if its hosts are still trying.
+A run ends when all of its work is done. It also ends once nothing has been saved for a simulated
+hour, even if its hosts are still trying, as with `--loss 95 --jobs 1000 ann:honest bob:honest`.
 - It gave up on a job that has no answer, if some host that isn't a quitter or banned has no stored
   result for it, whether or not that host was asked or could have completed a quorum. The job's line
   is then `Job 491: undecided when the run gave up`.
@@ -129,15 +180,17 @@ If it gave up on anything, the report has one more line at its end:
     Gave up:  on 526 of the jobs, and on 1 of the assignments
 
 ## What's proved
-The proofs are about calls that return. Apart from comparing two results, they don't rule out a
-panic, or running out of memory.
+`stet prove` shows that each of these holds for every input, and not just for those that a test tries.
+The proofs are about calls that return. They don't rule out running out of memory, or a panic anywhere
+but in comparing two results.
 
 Most are about the *ledger*, where the validator keeps its assignments, results and answers. They
 take each host's owner as given, so one person who uses two names counts as two owners. It's only
 tested that the command line's owners and options, such as `--trust` and `--check`, reach the ledger,
 and that the report prints what the ledger holds.
 
-**Answers and credit,** whatever hosts upload:
+### Answers and credit
+These hold whatever hosts upload.
 - Every accepted answer is a result from its quorum. Every pair in that quorum matches directly, and
   comes from different owners. So fewer owners than a quorum can't settle a job among themselves,
   counting a trusted owner as two.
@@ -157,7 +210,8 @@ and that the report prints what the ledger holds.
 
 The first three hold because the ledger checks each quorum that's proposed to it, on every call.
 
-**Checks and bans,** whatever hosts upload:
+### Checks and bans
+These too hold whatever hosts upload.
 - A result fails exactly when its job is a check, and it has the wrong number of scores or one
   further from the truth than the tolerance plus the noise.
 - No failed result is in a quorum, and no check is accepted with a wrong answer.
@@ -171,7 +225,7 @@ The first three hold because the ledger checks each quorum that's proposed to it
 The ledger keeps failed results and banned owners out by checking each assignment and quorum that's
 proposed to it, on every call.
 
-**Replies and crashes:**
+### Replies and crashes
 - The validator acknowledges an upload exactly when it's for one of that host's assignments, and
   stores the scores of the first one. Handling a message never stores a result that wasn't in it.
 - Replaying the validator's journal entries gives the very same ledger, credit included.
@@ -188,7 +242,7 @@ checks and bans. But it's only tested that a restart drops a garbled entry, inve
 adds nothing after a crash that lost nothing. So is the loop that takes the simulation from one
 message or crash to the next.
 
-**Giving up:**
+### Giving up
 - The jobs that a run gave up on, and the number of assignments, are worked out from its final ledger
   exactly as "When a run gives up" says. Counting those jobs and printing them are only tested.
 - The simulation calls an unfinished run over only when nothing is waiting to be saved, and the last
@@ -196,41 +250,53 @@ message or crash to the next.
   stops it.
 
 ## What's only tested
-An auditor with its own copy of the rules follows random runs, with crashes and with lost, repeated
-and reordered messages. It also predicts the validator's reply to each of a series of random requests.
-It does both with checks and without, and with a trusted owner and without.
-- That a quorum is found whenever there is one, and accepted at once. The search is compared with
-  trying every subset, and one that remembers its comparisons with one that doesn't.
-- That the answer is the quorum's earliest result from a host with a good record.
-- That the validator asks for a result exactly when a job needs one, and gives the right reason and
-  deadline. That a host has one assignment at a time, and an owner at most two copies in a minute.
-- That each host is given the first job that needs it. The auditor's runs have up to eight hosts.
-  Those with thousands are only compared with stored checksums.
-- That a trusted result counts as two in whether a job needs another, and in the reason.
-- That no job waits for a banned owner, whose hosts still finish what they hold, and that a reason
-  leaves out failed results and banned owners.
-- That the trace shows each failure and each ban once, just after its upload, whatever crashes.
-- That no host is left idle while a job that it could help has no quorum on its way.
-- That a restart succeeds, drops a torn or garbled entry, and makes again an acceptance that the
-  crash cut off. The journal is torn at every byte.
-- That the options and the hosts' owners reach the rules as they were given.
-- That each line of the report says what happened, and that each reply agrees with the events before
-  it. That includes runs whose faults make them give up. The trace's wording is compared with two
-  stored runs.
-- That a run stops once its work is done or its quiet hour is up, and neither sooner nor later. It's
+`stet test --scripts` runs the tests. Many use an *auditor*, which has its own copy of the rules. It
+follows random runs of up to eight hosts, with crashes and with lost, repeated and reordered messages.
+It also predicts the validator's reply to each of a series of random requests. It does both for plain
+runs, for runs with checks, and for runs with a trusted owner. The tests check the following, and no
+proof does.
+
+The validator settles jobs when it should:
+- It finds a quorum whenever there is one, and accepts it at once. The search is compared with trying
+  every subset, and one that remembers its comparisons is compared with one that doesn't.
+- The answer is the quorum's earliest result from a host with a good record, if it has one.
+- A restart succeeds, drops a torn or garbled entry, and makes again an acceptance that the crash cut
+  off. A test tears the journal at every byte.
+
+It asks for results when it should:
+- It asks exactly when a job needs another result, and gives the right reason and deadline. A trusted
+  result counts as two in both the need and the reason.
+- Each host is given the first job that needs it, and none is left idle while a job that it could help
+  has no quorum on its way. Runs with thousands of hosts are only compared with stored checksums.
+- A host has one assignment at a time, and an owner gets at most two copies of a job in a minute.
+- No job waits for a banned owner, whose hosts still finish what they hold. A reason leaves out failed
+  results and banned owners.
+
+The simulation and the command do as they say:
+- The options and the hosts' owners reach the rules as they were given, and a refused number is told
+  only its true limits.
+- The hosts behave as their kinds should, and crash as often as the options say. The network loses and
+  repeats messages at its given rates, and the clock keeps events in order.
+- Each line of the report says what happened, even in a run that gives up, and each reply agrees with
+  the events before it.
+- The trace shows each failure and each ban once, just after its upload, whatever crashes. Its wording
+  is compared with stored runs.
+- A run stops once its work is done or its quiet hour is up, and neither sooner nor later. It's
   compared with a run that's timed by watching the disk.
-- The hosts, how often they crash, and the simulated network and clock.
-- That a large crowd, or a large quorum of long results, costs little more than a small one.
-- That the command exits with 3 if its help, report or trace can't be written, and that a refused
-  number is given only its true limits.
+- The command exits with 3 if its help, report or trace can't be written.
+- A large crowd, or a large quorum of long results, costs little more for its size than a small one.
 
 ## The code
 | In src/ | |
 |-|-|
 | scores, quorum, record, checks, ledger | The rules |
-| search, scheduler, backlog, job_set, validator | What the validator decides |
+| search, review_queue, scheduler, backlog, job_set, validator | What the validator decides |
 | server, journal, host, protocol | The nodes, and their messages |
-| agenda, network, disk, folding, simulation | The simulated world |
+| scenario, agenda, network, disk, folding, progress, simulation | The simulated world |
 | main, roster, report, work_left, output | The command |
 | proofs/journal, proofs/ledger | Those modules' longer lemmas. Other proofs are beside their code |
 | auditor.tests | The tests' own copy of the rules |
+| random_runs.tests, samples.tests | The scenarios and the small project that tests share |
+| whole_reports.tests | Commands whose whole output is stored in test/reports |
+
+The scripts in test/ run the built program, and test/helpers.sh says which one a new test belongs in.

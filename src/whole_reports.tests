@@ -20,6 +20,16 @@ fn crowd(prefix: Str, count: Size, kind: Str) -> Text {
   List.filled_by(count, at => "{prefix}{at + 1}:{kind}").join(" ")
 }
 
+const readme: [u8] = embed "../README.md"
+
+test "the example in README.md prints the report that it shows" with scenarios {
+  arguments = "--seed 2 --jobs 3 ann:honest ann:slow bob:faulty mal:cheat"
+  with_tool(() => {
+    lines = output_of(arguments).lines().map(line => if line == "" { "\n" } else { "    {line}\n" })
+    expect readme.contains("    tmp/main {arguments}\n\nIt prints:\n\n{lines.join("")}\n#")
+  })
+}
+
 // Verdicts, deadlines and crashes
 
 test "a trace tells the story, and leaves the report as it was" with scenarios {
