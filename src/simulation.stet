@@ -222,6 +222,9 @@ fn World.sync(edit self) {
 
 fn World.start_server(edit self) {
   started = Server.start(@scenario.project(), edit @disk)
+
+  // Without this step, the proof takes a long search.
+  prove every action in @agenda.pending() { tells_only(action, started.validator.ledger) }
   @safe = proof_only(started.snapshot())
   @server = started
   @note_saved_entries(@disk.synced)
